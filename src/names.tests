@@ -1,0 +1,20 @@
+pub fn name(typed: Str) -> Name { parse(typed) else panic("a test's name has a letter") }
+
+test "case, spacing and punctuation don't make a different name" {
+  typed = each("School Board", " school_board ", "SCHOOL–BOARD!", "school\u{a0}bo\u{ad}ard")
+  expect name(typed).spelling == "school-board"
+}
+
+expect name("U.S. Steel") == name("us steel")
+expect name("O’Brien") == name("o'brien")
+expect name("Cafe\u{301}") == name("CAFÉ")
+expect name("हिन्दी").spelling == "हिन्दी"
+expect parse(" -?\u{1b} ") is none
+
+expect parse_list("Taxes, school board; taxes") == [name("taxes"), name("school-board")]
+expect parse_list("taxes,,parks") is none
+expect parse_list("") is none
+
+test "a name that's shown can be typed again" (typed: Text) {
+  if parse(typed) is some(found) { expect parse(found.spelling) == found }
+}
