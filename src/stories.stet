@@ -1,0 +1,93 @@
+// One story, and the states that it moves through.
+import ./names { Name }
+
+// The states, in the order that a story goes through them.
+pub type State = filed | editing | headline | ready | released
+
+pub data SendBack { returned_to: State, note: Text }
+
+pub type Story {
+  pub readonly slug: Name,
+  pub readonly source: Text,
+  pub readonly subjects: List<Name>,
+  pub readonly deadline: Moment,
+  pub readonly embargo: Moment?,
+  pub readonly state: State = :filed,
+  pub readonly headline: Text? = none,
+  pub readonly send_backs: List<SendBack> = [],
+  pub readonly released_at: Moment? = none,
+}
+  claim (@state is :released) == (@released_at is not none)
+  // No story is released before its embargo lifts.
+  claim if @released_at is some(released) and @embargo is some(lifts) { lifts <= released }
+  // No story is released without a headline.
+  claim if @state is :ready | :released { @headline is not none }
+
+// Why a story can't take a step.
+pub type Refusal = wrong_state(State) | embargoed(until: Moment)
+
+pub fn Story.new(
+  slug: Name,
+  source: Str,
+  subjects: [Name],
+  deadline: Moment,
+  embargo: Moment?,
+) -> Story {
+  Story { slug, source, subjects: copy subjects, deadline, embargo }
+}
+
+// Returns when the embargo lifts, or none if nothing holds the story at this time.
+pub fn Story.held_until(self, now: Moment) -> Moment? {
+  lifts = try @embargo
+  if now < lifts { lifts } else { none }
+}
+
+pub fn Story.check_state(self, wanted: State) {
+  if @state != wanted { fail Refusal.wrong_state(@state) }
+}
+
+pub fn Story.check_unreleased(self) {
+  if @state is :released { fail Refusal.wrong_state(@state) }
+}
+
+pub fn Story.check_release(self, now: Moment) {
+  @check_state(:ready)
+  if @held_until(now) is some(lifts) { fail Refusal.embargoed(lifts) }
+}
+
+// Returns the state that a send-back would return the story to.
+pub fn Story.previous_state(self) -> State {
+  match @state {
+    :editing => :filed
+    :headline => :editing
+    :ready => :headline
+    :filed | :released => fail Refusal.wrong_state(@state)
+  }
+}
+
+pub fn Story.start_editing(edit self) {
+  @check_state(:filed)
+  @state = :editing
+}
+
+pub fn Story.finish_editing(edit self) {
+  @check_state(:editing)
+  @state = :headline
+}
+
+pub fn Story.write_headline(edit self, headline: Str) {
+  @check_state(:headline)
+  @headline = headline
+  @state = :ready
+}
+
+pub fn Story.release(edit self, now: Moment) {
+  @check_release(now)
+  @released_at = now
+  @state = :released
+}
+
+pub fn Story.send_back(edit self, note: Str) {
+  @state = @previous_state()
+  @send_backs.push(SendBack { returned_to: @state, note })
+}
