@@ -1,0 +1,61 @@
+import ./names { name }
+import ./stories { at }
+
+pub fn conflict(editor: Str, subject: Str) -> Conflict {
+  Conflict { editor: name(editor), subject: name(subject) }
+}
+
+pub fn story_about(slug: Str, subjects: [Str], due: Int = 60, embargo: Moment? = none) -> Story {
+  Story(name(slug), "AP", subjects.map(subject => name(subject)), at(due), embargo)
+}
+
+test "a story has only the editor that it was last assigned to" {
+  var desk = Desk()
+  ann = desk.add_editor(name("ann"))
+  bo = desk.add_editor(name("bo"))
+  budget = desk.add_story(story_about("budget", ["taxes"]))
+  desk.assign(budget, ann)
+  desk.assign(budget, bo)
+  expect desk.stories_of(ann).is_empty() and desk.stories_of(bo) == [budget]
+  expect desk.stories.at(budget).state is :editing
+}
+
+test "a conflict with any subject bars an editor, even after they leave and join again" {
+  var desk = Desk()
+  budget = desk.add_story(story_about("budget", ["taxes", "schools"]))
+  declared = conflict("ann", each("taxes", "schools"))
+  _ = desk.declare(declared)
+  _ = desk.remove_editor(desk.add_editor(name("ann")))
+  ann = desk.add_editor(name("ann"))
+  expect desk.assign(budget, ann) fails Refusal.barred(declared)
+  expect desk.stories.at(budget).state is :filed
+}
+
+test "a late conflict takes an editor off just the stories on that subject" {
+  var desk = Desk()
+  ann = desk.add_editor(name("ann"))
+  budget = desk.add_story(story_about("budget", ["taxes"]))
+  storm = desk.add_story(story_about("storm", ["weather"]))
+  for id in [budget, storm] { desk.assign(id, ann) }
+  expect desk.declare(conflict("bo", "taxes")).is_empty()
+  expect desk.declare(conflict("ann", "taxes")) == [budget]
+  expect desk.stories_of(ann) == [storm]
+  expect desk.stories.at(budget).state is :editing
+}
+
+test "an editor who leaves gives up their stories" {
+  var desk = Desk()
+  ann = desk.add_editor(name("ann"))
+  budget = desk.add_story(story_about("budget", ["taxes"]))
+  desk.assign(budget, ann)
+  expect desk.remove_editor(ann) == [budget]
+  expect desk.editor_of(budget) is none
+}
+
+test "a slug or an editor's name can't be used twice" {
+  var desk = Desk()
+  _ = desk.add_editor(name("ann"))
+  _ = desk.add_story(story_about("budget", ["taxes"]))
+  expect desk.add_editor(name("Ann")) fails Refusal.already_joined(name("ann"))
+  expect desk.add_story(story_about("BUDGET", ["parks"])) fails Refusal.slug_taken(name("budget"))
+}
