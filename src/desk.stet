@@ -24,6 +24,22 @@ pub type Desk {
       is_impartial(@editors.at(editor), @stories.at(id), @conflicts)
     }
   }
+  // Only `release` releases a story.
+  claim every method except [release] {
+    every id: Id<Story> {
+      if (old @stories).get(id) is some(was) and @stories.get(id) is some(now) {
+        now.released_at == was.released_at
+      }
+    }
+  }
+  // A story only moves forward, one state at a time, unless it's sent back.
+  claim every method except [send_back] {
+    every id: Id<Story> {
+      if (old @stories).get(id) is some(was) and @stories.get(id) is some(now) {
+        0 <= Int(now.state) - Int(was.state) <= 1
+      }
+    }
+  }
   // A conflict is never forgotten.
   claim every method {
     every conflict in old @conflicts { @conflicts.has(conflict) }
@@ -36,7 +52,7 @@ spec fn is_impartial(editor: Editor, story: Story, conflicts: [Conflict]) -> Boo
 }
 
 // Why the desk refuses a change.
-pub type Refusal = slug_taken(Name) | already_joined(Name) | barred(Conflict)
+pub type Refusal = slug_taken(Name) | already_joined(Name) | barred(Conflict) | no_editor
 
 pub fn Desk.new() -> Desk { Desk {} }
 
@@ -111,4 +127,65 @@ pub fn Desk.assign(edit self, id: Id<Story>, editor: Id<Editor>) {
   if @conflict_between(editor, id) is some(conflict) { fail Refusal.barred(conflict) }
   if @stories.at(id).state is :filed { @stories.at(id).start_editing() }
   @assignments.put(editor, id)
+}
+
+// A story that has lost its editor waits for another, so that none goes out on the word of someone
+// who turned out to have a conflict.
+fn Desk.check_has_editor(self, id: Id<Story>) {
+  if @editor_of(id) is none { fail Refusal.no_editor }
+}
+
+pub fn Desk.finish_editing(edit self, id: Id<Story>) {
+  @stories.at(id).check_state(:editing)
+  @check_has_editor(id)
+  @stories.at(id).finish_editing()
+}
+
+pub fn Desk.write_headline(edit self, id: Id<Story>, headline: Str) {
+  @stories.at(id).check_state(:headline)
+  @check_has_editor(id)
+  @stories.at(id).write_headline(headline)
+}
+
+// Fails as `release` would, so that nobody is asked to confirm a release that can't happen.
+pub fn Desk.check_release(self, id: Id<Story>, now: Moment) {
+  @stories.at(id).check_release(now)
+  @check_has_editor(id)
+}
+
+pub fn Desk.release(edit self, id: Id<Story>, now: Moment) {
+  require @stories.has(id)
+
+  // A story goes out exactly when it's ready, has an editor, and is past any embargo.
+  spec was = (old @stories).at(id)
+  claim succeeds
+    == (was.state is :ready
+      and (old self).editor_of(id) is not none
+      and if was.embargo is some(lifts) { lifts <= now } else { true })
+  claim if succeeds { @stories.at(id).released_at == now } else { identical(self, old self) }
+
+  @check_release(id, now)
+  @stories.at(id).release(now)
+  _ = @assignments.remove_member(id)
+}
+
+// The story keeps its editor, unless it goes back to being filed.
+pub fn Desk.send_back(edit self, id: Id<Story>, note: Str) {
+  require @stories.has(id)
+
+  // It returns this story exactly one step, and no other story changes.
+  spec was = (old @stories).at(id)
+  claim succeeds == (was.state is :editing | :headline | :ready)
+  claim if succeeds {
+    Int(@stories.at(id).state) == Int(was.state) - 1
+  } else {
+    identical(self, old self)
+  }
+
+  claim every other: Id<Story> {
+    other == id or @stories.get(other) == (old @stories).get(other)
+  }
+
+  @stories.at(id).send_back(note)
+  if @stories.at(id).state is :filed { _ = @assignments.remove_member(id) }
 }

@@ -59,3 +59,42 @@ test "a slug or an editor's name can't be used twice" {
   expect desk.add_editor(name("Ann")) fails Refusal.already_joined(name("ann"))
   expect desk.add_story(story_about("BUDGET", ["parks"])) fails Refusal.slug_taken(name("budget"))
 }
+
+test "a story keeps its editor until it's released" {
+  var desk = Desk()
+  ann = desk.add_editor(name("ann"))
+  budget = desk.add_story(story_about("budget", ["taxes"], embargo: at(30)))
+  desk.assign(budget, ann)
+  desk.finish_editing(budget)
+  desk.write_headline(budget, "Taxes rise")
+  expect desk.release(budget, at(29)) fails stories.Refusal.embargoed(at(30))
+  expect desk.editor_of(budget) == ann
+  desk.release(budget, at(30))
+  expect desk.editor_of(budget) is none
+  expect desk.assign(budget, ann) fails stories.Refusal.wrong_state(:released)
+}
+
+test "a story that lost its editor waits for another" {
+  var desk = Desk()
+  ann = desk.add_editor(name("ann"))
+  budget = desk.add_story(story_about("budget", ["taxes"]))
+  desk.assign(budget, ann)
+  desk.finish_editing(budget)
+  desk.write_headline(budget, "Taxes rise")
+  _ = desk.declare(conflict("ann", "taxes"))
+  expect desk.release(budget, at(0)) fails Refusal.no_editor
+  desk.assign(budget, desk.add_editor(name("bo")))
+  desk.release(budget, at(0))
+}
+
+test "a story that's sent back keeps its editor, until it's filed again" {
+  var desk = Desk()
+  ann = desk.add_editor(name("ann"))
+  budget = desk.add_story(story_about("budget", ["taxes"]))
+  desk.assign(budget, ann)
+  desk.finish_editing(budget)
+  desk.send_back(budget, "check the sum")
+  expect desk.editor_of(budget) == ann
+  desk.send_back(budget, "needs a source")
+  expect desk.editor_of(budget) is none
+}
