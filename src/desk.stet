@@ -32,6 +32,14 @@ pub type Desk {
       }
     }
   }
+  // An embargo can't be lost or moved by another change.
+  claim every method except [set_embargo] {
+    every id: Id<Story> {
+      if (old @stories).get(id) is some(was) and @stories.get(id) is some(now) {
+        now.embargo == was.embargo
+      }
+    }
+  }
   // A story only moves forward, one state at a time, unless it's sent back.
   claim every method except [send_back] {
     every id: Id<Story> {
@@ -188,4 +196,28 @@ pub fn Desk.send_back(edit self, id: Id<Story>, note: Str) {
 
   @stories.at(id).send_back(note)
   if @stories.at(id).state is :filed { _ = @assignments.remove_member(id) }
+}
+
+pub fn Desk.set_deadline(edit self, id: Id<Story>, deadline: Moment) {
+  @stories.at(id).set_deadline(deadline)
+}
+
+pub fn Desk.set_embargo(edit self, id: Id<Story>, embargo: Moment?) {
+  @stories.at(id).set_embargo(embargo)
+}
+
+// If the story's editor has a conflict with the subject, takes them off it and returns the
+// conflict.
+pub fn Desk.add_subject(edit self, id: Id<Story>, subject: Name) -> Conflict? {
+  @stories.at(id).add_subject(subject)
+  editor = try @assignments.owner_of(id)
+  conflict = Conflict { editor: @editors.at(editor).name, subject }
+  if not @conflicts.has(conflict) { return none }
+  _ = @assignments.remove_member(id)
+  conflict
+}
+
+pub fn Desk.remove_story(edit self, id: Id<Story>) {
+  _ = @assignments.remove_member(id)
+  _ = @stories.remove(id)
 }

@@ -98,3 +98,36 @@ test "a story that's sent back keeps its editor, until it's filed again" {
   desk.send_back(budget, "needs a source")
   expect desk.editor_of(budget) is none
 }
+
+test "a new subject takes a story from an editor who has a conflict with it" {
+  var desk = Desk()
+  ann = desk.add_editor(name("ann"))
+  _ = desk.declare(conflict("ann", "schools"))
+  budget = desk.add_story(story_about("budget", ["taxes"]))
+  desk.assign(budget, ann)
+  expect desk.add_subject(budget, name("parks")) is none and desk.editor_of(budget) == ann
+  expect desk.add_subject(budget, name("schools")) == conflict("ann", "schools")
+  expect desk.editor_of(budget) is none
+}
+
+test "an embargo can be moved until the story is released" {
+  var desk = Desk()
+  budget = desk.add_story(story_about("budget", ["taxes"], embargo: at(30)))
+  desk.assign(budget, desk.add_editor(name("ann")))
+  desk.finish_editing(budget)
+  desk.write_headline(budget, "Taxes rise")
+  desk.set_embargo(budget, at(40))
+  expect desk.release(budget, at(30)) fails stories.Refusal.embargoed(at(40))
+  desk.release(budget, at(40))
+  expect desk.set_embargo(budget, at(50)) fails stories.Refusal.wrong_state(:released)
+}
+
+test "a story that's removed frees its editor and its slug" {
+  var desk = Desk()
+  ann = desk.add_editor(name("ann"))
+  budget = desk.add_story(story_about("budget", ["taxes"]))
+  desk.assign(budget, ann)
+  desk.remove_story(budget)
+  expect desk.stories_of(ann).is_empty()
+  expect desk.editor_of(desk.add_story(story_about("budget", ["taxes"]))) is none
+}

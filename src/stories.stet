@@ -91,3 +91,18 @@ pub fn Story.send_back(edit self, note: Str) {
   @state = @previous_state()
   @send_backs.push(SendBack { returned_to: @state, note })
 }
+
+pub fn Story.set_deadline(edit self, deadline: Moment) {
+  @check_unreleased()
+  @deadline = deadline
+}
+
+pub fn Story.set_embargo(edit self, embargo: Moment?) {
+  @check_unreleased()
+  @embargo = embargo
+}
+
+pub fn Story.add_subject(edit self, subject: Name) {
+  @check_unreleased()
+  @subjects.push_unique(subject)
+}
