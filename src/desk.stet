@@ -76,6 +76,11 @@ pub fn Desk.editor_of(self, id: Id<Story>) -> Id<Editor>? { @assignments.owner_o
 
 pub fn Desk.stories_of(self, editor: Id<Editor>) -> [Id<Story>] { @assignments.members_of(editor) }
 
+// Returns the subjects that this editor has declared a conflict with.
+pub fn Desk.conflicts_of(self, editor: Name) -> List<Name> {
+  @conflicts.filter(conflict => conflict.editor == editor).map(conflict => conflict.subject)
+}
+
 // Returns a conflict that bars this editor from this story, if there is one.
 pub fn Desk.conflict_between(self, editor: Id<Editor>, id: Id<Story>) -> Conflict? {
   name = @editors.at(editor).name

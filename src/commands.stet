@@ -1,0 +1,33 @@
+// The commands that the slot can type. Each takes at most one operand, which is the rest of the
+// line, and asks for anything else that it needs. So a name can have spaces, with no quoting.
+import unicode
+
+pub table Command | operand: Str | summary: Str {
+  editors         | ""           | "list the editors, their stories and their conflicts"
+  join            | "NAME"       | "add an editor to the desk"
+  leave           | "EDITOR"     | "take an editor off the desk"
+  conflict        | "EDITOR"     | "declare an editor's conflicts of interest"
+  help            | ""           | "list the commands"
+  quit            | ""           | "close the desk"
+}
+
+// A command that can't be done as it was typed.
+pub data Mistake { message: Text }
+
+pub fn parse(line: Str) -> (Command, Text) {
+  (word, rest) = unicode.split_prefix_where(line, c => not c.is_space())
+  command = Command.from_name(word.lower_ascii())
+    else fail Mistake { message: "There's no command \"{word}\". Type help for the list." }
+  operand = unicode.trim(rest)
+  if command.operand.is_empty() and not operand.is_empty() {
+    fail Mistake { message: "Type {command.name} by itself." }
+  }
+
+  (command, operand)
+}
+
+pub fn help() -> Text {
+  rows: List<List<Text>> =
+    Command.all.map(command => ["{command.name} {command.operand}", "{command.summary}"])
+  unicode.format_table(rows, [])
+}

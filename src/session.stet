@@ -1,0 +1,57 @@
+// Runs the slot's commands. Each asks its questions, changes the desk and returns its reply.
+import idmap { Id }
+import ./commands { Command, Mistake }
+import ./desk { Conflict, Desk, Editor }
+import ./dialog { Dialog, Unanswered }
+import ./names { Name }
+import ./views
+
+part session_editors
+
+pub type Session { pub readonly desk: Desk, dialog: Dialog, is_closed: Bool = false }
+
+pub fn Session.new(take desk: Desk) -> Session { Session { desk, dialog: Dialog() } }
+
+// Reads and runs one command, and returns its reply. Returns none once the slot has finished.
+pub fn Session.step(edit self) -> Text? {
+  if @is_closed { return none }
+  line = try @dialog.read_command()
+  if line.is_empty() { return "" }
+  {
+    (command, operand) = commands.parse(line)
+    @run(command, operand)
+  } catch e {
+    match e {
+      Mistake(mistake) => mistake.message
+      Unanswered(unanswered) => "{unanswered.why} Nothing has changed."
+      desk.Refusal(refusal) => views.desk_refusal(refusal)
+      else => fail e
+    }
+  }
+}
+
+fn Session.run(edit self, command: Command, operand: Str) -> Text {
+  match command {
+    :editors => views.editor_list(@desk)
+    :join => @join(operand)
+    :leave => @leave(@choose_editor(operand))
+    :conflict => @declare_conflicts(@choose_editor(operand))
+    :help => commands.help()
+    :quit => {
+      @is_closed = true
+      ""
+    }
+  }
+}
+
+const name_hint = "A name needs a letter or a digit."
+
+// Returns the name that was typed after the command, or asks for one if nothing was.
+fn Session.name_from(edit self, operand: Str, question: Str) -> Name {
+  if operand.is_empty() { return @dialog.ask(question, name_hint, names.parse) }
+  names.parse(operand) else fail Mistake { message: name_hint }
+}
+
+fn Session.ask_subjects(edit self) -> List<Name> {
+  @dialog.ask("Subjects:", "Give one subject or more, with commas between them.", names.parse_list)
+}

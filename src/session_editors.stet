@@ -1,0 +1,41 @@
+// The commands that are about editors.
+part of session
+
+fn Session.join(edit self, operand: Str) -> Text {
+  name = @name_from(operand, "Name:")
+  _ = @desk.add_editor(name)
+  subjects = @desk.conflicts_of(name)
+  reminder = if subjects.is_empty() { "" } else { " Still barred from: {names.join(subjects)}." }
+  "{name} has joined the desk.{reminder}"
+}
+
+fn Session.leave(edit self, editor: Id<Editor>) -> Text {
+  name = @desk.editors.at(editor).name
+  freed = @desk.remove_editor(editor)
+  "{name} has left the desk.{views.freed_lines(@desk, freed)}"
+}
+
+fn Session.declare_conflicts(edit self, editor: Id<Editor>) -> Text {
+  name = @desk.editors.at(editor).name
+  subjects = @ask_subjects()
+  freed = subjects.flat_map(subject => @desk.declare(Conflict { editor: name, subject }))
+  "{name} is barred from: {names.join(@desk.conflicts_of(name))}.{views.freed_lines(@desk, freed)}"
+}
+
+// Finds an editor by their name or a part of it, and shows a menu if that fits several.
+fn Session.choose_editor(edit self, operand: Str) -> Id<Editor> {
+  typed = @name_from(operand, "Editor:")
+  if @desk.find_editor(typed) is some(editor) { return editor }
+  found = @desk.editors.ids()
+    .filter(editor => @desk.editors.at(editor).name.spelling.contains(typed.spelling))
+  match found {
+    [] => fail Mistake { message: "No editor on the desk matches {typed}." }
+    [only] => only
+    else => @pick_editor("Which editor?", found)
+  }
+}
+
+fn Session.pick_editor(edit self, question: Str, editors: [Id<Editor>]) -> Id<Editor> {
+  rows = editors.map(editor => views.editor_row(@desk, editor))
+  editors[@dialog.pick(question, rows)]
+}
