@@ -3,6 +3,9 @@
 import unicode
 
 pub table Command | operand: Str | summary: Str {
+  list            | ""           | "list the stories by deadline"
+  find            | "STORY"      | "show a story, with its headline and notes"
+  file            | "SLUG"       | "add a story to the queue"
   editors         | ""           | "list the editors, their stories and their conflicts"
   join            | "NAME"       | "add an editor to the desk"
   leave           | "EDITOR"     | "take an editor off the desk"
@@ -29,5 +32,5 @@ pub fn parse(line: Str) -> (Command, Text) {
 pub fn help() -> Text {
   rows: List<List<Text>> =
     Command.all.map(command => ["{command.name} {command.operand}", "{command.summary}"])
-  unicode.format_table(rows, [])
+  unicode.format_table(rows, []) + "Part of a slug or a name is enough for STORY or EDITOR."
 }

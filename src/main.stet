@@ -1,6 +1,8 @@
 // copydesk: the story queue of a night copy desk.
 import cli
 import io
+import system
+import zone
 import ./desk { Desk }
 import ./dialog
 import ./session { Session }
@@ -11,7 +13,7 @@ data Options {}
 Options is cli.Cli
 
 fn run() {
-  var session = Session(Desk())
+  var session = Session(Desk(), zone.local(system.time_zone()))
   while session.step() is some(reply) { dialog.say(reply) }
 }
 

@@ -1,16 +1,22 @@
 // Runs the slot's commands. Each asks its questions, changes the desk and returns its reply.
 import idmap { Id }
+import zone { Zone }
 import ./commands { Command, Mistake }
 import ./desk { Conflict, Desk, Editor }
 import ./dialog { Dialog, Unanswered }
 import ./names { Name }
+import ./ranking
+import ./stories { Story }
+import ./times { WallClock }
 import ./views
 
-part session_editors
+part session_editors, session_stories
 
-pub type Session { pub readonly desk: Desk, dialog: Dialog, is_closed: Bool = false }
+pub type Session { pub readonly desk: Desk, zone: Zone, dialog: Dialog, is_closed: Bool = false }
 
-pub fn Session.new(take desk: Desk) -> Session { Session { desk, dialog: Dialog() } }
+pub fn Session.new(take desk: Desk, take zone: Zone) -> Session {
+  Session { desk, zone, dialog: Dialog() }
+}
 
 // Reads and runs one command, and returns its reply. Returns none once the slot has finished.
 pub fn Session.step(edit self) -> Text? {
@@ -32,6 +38,9 @@ pub fn Session.step(edit self) -> Text? {
 
 fn Session.run(edit self, command: Command, operand: Str) -> Text {
   match command {
+    :list => views.story_list(@desk, clock_in(@zone))
+    :find => @show(@choose_story(operand))
+    :file => @file(operand)
     :editors => views.editor_list(@desk)
     :join => @join(operand)
     :leave => @leave(@choose_editor(operand))
@@ -43,6 +52,8 @@ fn Session.run(edit self, command: Command, operand: Str) -> Text {
     }
   }
 }
+
+fn clock_in(zone: Zone) -> WallClock { WallClock { zone, now: Clock.now() } }
 
 const name_hint = "A name needs a letter or a digit."
 

@@ -3,7 +3,61 @@ import idmap { Id }
 import unicode
 import ./desk { Desk, Editor, Refusal }
 import ./names { Name }
+import ./ranking
 import ./stories { Story }
+import ./times { WallClock }
+
+// Lists the stories by deadline, with those that have been released at the end.
+pub fn story_list(desk: Desk, clock: WallClock) -> Text {
+  if desk.stories.size() == 0 { return "No stories are on the desk." }
+  var rows: List<List<Text>> = [["SLUG", "DUE", "STATE", "EDITOR", "WATCH"]]
+  for id in ranking.by_deadline(desk).sorted_by(id => desk.stories.at(id).state is :released) {
+    rows.push(story_row(desk, id, clock))
+  }
+
+  unicode.format_table(rows, [])
+}
+
+pub fn story_row(desk: Desk, id: Id<Story>, clock: WallClock) -> List<Text> {
+  story = desk.stories.at(id)
+  [
+    "{story.slug}",
+    clock.show(story.deadline),
+    "{story.state.name}",
+    editor_or_dash(desk, id),
+    warnings(story, clock).join(", "),
+  ]
+}
+
+fn warnings(story: Story, clock: WallClock) -> List<Text> {
+  var found = List<Text>()
+  if story.state is :released { return found }
+  if clock.now > story.deadline { found.push("late") }
+  if story.held_until(clock.now) is some(lifts) { found.push("embargo {clock.show(lifts)}") }
+  if story.send_backs.last()?.returned_to == story.state { found.push("sent back") }
+  found
+}
+
+pub fn story_card(desk: Desk, id: Id<Story>, clock: WallClock) -> Text {
+  story = desk.stories.at(id)
+  var rows: List<List<Text>> = [
+    ["Slug", "{story.slug}"],
+    ["From", story.source],
+    ["Subjects", names.join(story.subjects)],
+    ["Deadline", clock.show(story.deadline)],
+    ["Embargo", if story.embargo is some(lifts) { clock.show(lifts) } else { "none" }],
+    ["State", "{story.state.name}"],
+    ["Editor", editor_or_dash(desk, id)],
+  ]
+  if story.headline is some(headline) { rows.push(["Headline", headline]) }
+  for send_back in story.send_backs { rows.push(["Note", send_back.note]) }
+  if story.released_at is some(released) { rows.push(["Released", clock.show(released)]) }
+  unicode.format_table(rows, [])
+}
+
+fn editor_or_dash(desk: Desk, id: Id<Story>) -> Text {
+  if desk.editor_of(id) is some(editor) { "{desk.editors.at(editor).name}" } else { "-" }
+}
 
 pub fn editor_list(desk: Desk) -> Text {
   if desk.editors.size() == 0 { return "No editors are on the desk." }
