@@ -6,6 +6,11 @@ pub table Command | operand: Str | summary: Str {
   list            | ""           | "list the stories by deadline"
   find            | "STORY"      | "show a story, with its headline and notes"
   file            | "SLUG"       | "add a story to the queue"
+  next            | ""           | "pick a waiting story by deadline, and assign it"
+  assign          | "STORY"      | "give a story to an editor, or to a different one"
+  edited          | "STORY"      | "finish editing, and send the story on for a headline"
+  headline        | "STORY"      | "write the headline, which makes the story ready"
+  back            | "STORY"      | "send a story back one step, with a note"
   editors         | ""           | "list the editors, their stories and their conflicts"
   join            | "NAME"       | "add an editor to the desk"
   leave           | "EDITOR"     | "take an editor off the desk"

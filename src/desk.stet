@@ -1,7 +1,7 @@
 // The stories, the editors, and who has which story. Every change goes through a method here.
 import idmap { Groups, Id, IdMap }
 import ./names { Name }
-import ./stories { Story }
+import ./stories { State, Story }
 
 pub data Editor { name: Name }
 
@@ -142,28 +142,27 @@ pub fn Desk.assign(edit self, id: Id<Story>, editor: Id<Editor>) {
   @assignments.put(editor, id)
 }
 
-// A story that has lost its editor waits for another, so that none goes out on the word of someone
-// who turned out to have a conflict.
-fn Desk.check_has_editor(self, id: Id<Story>) {
+// Fails unless the story can step forward from this state. One that has lost its editor waits for
+// another, so that none goes out on the word of someone who turned out to have a conflict.
+pub fn Desk.check_step(self, id: Id<Story>, from: State) {
+  @stories.at(id).check_state(from)
   if @editor_of(id) is none { fail Refusal.no_editor }
 }
 
 pub fn Desk.finish_editing(edit self, id: Id<Story>) {
-  @stories.at(id).check_state(:editing)
-  @check_has_editor(id)
+  @check_step(id, :editing)
   @stories.at(id).finish_editing()
 }
 
 pub fn Desk.write_headline(edit self, id: Id<Story>, headline: Str) {
-  @stories.at(id).check_state(:headline)
-  @check_has_editor(id)
+  @check_step(id, :headline)
   @stories.at(id).write_headline(headline)
 }
 
 // Fails as `release` would, so that nobody is asked to confirm a release that can't happen.
 pub fn Desk.check_release(self, id: Id<Story>, now: Moment) {
+  @check_step(id, :ready)
   @stories.at(id).check_release(now)
-  @check_has_editor(id)
 }
 
 pub fn Desk.release(edit self, id: Id<Story>, now: Moment) {

@@ -1,5 +1,6 @@
 // These tests run the real main on a simulated machine.
-import server/scenarios { CommandResult, run_command }
+import server/scenarios { run_command }
+import ./commands
 
 // In this zone, the machine starts at 18:00 on Monday 1 March 2027.
 fn with_desk(scene: fn()) {
@@ -7,9 +8,9 @@ fn with_desk(scene: fn()) {
 }
 
 // Runs the program once, and checks the whole dialog. The lines that begin with ">" are typed, and
-// the others are what it has to print.
-fn expect_dialog(transcript: Str) {
-  var input = "", stdout = ""
+// the others are what it has to print. `after` is typed first, and its replies aren't checked.
+fn expect_dialog(transcript: Str, after: Str = "") {
+  var input = "{after}help\n", stdout = ""
   for line in transcript.lines() {
     if line.strip_prefix(">") is some(typed) {
       input.add("{typed}\n")
@@ -18,7 +19,21 @@ fn expect_dialog(transcript: Str) {
     }
   }
 
-  expect run_command("", input: input) == CommandResult { stdout }
+  result = run_command("", input: input)
+  (_, replies) = result.stdout.cut_text("{commands.help()}\n")
+  expect replies == stdout
+  expect result.exit_code == 0 and result.stderr == ""
+}
+
+fn filing(slug: Str, subjects: Str, due: Str, embargo: Str = "none") -> Text {
+  "file {slug}\nAP\n{subjects}\n{due}\n{embargo}\n"
+}
+
+// Two editors and two stories. The budget is under embargo, and Ann is barred from it.
+fn evening() -> Text {
+  "join ann\njoin bo\nconflict ann\nschool board\n"
+    + filing("budget", "taxes, School-Board", "23:30", embargo: "00:01")
+    + filing("storm", "weather", "21:00")
 }
 
 test "editors join, declare conflicts and leave" with scenarios {
@@ -140,4 +155,90 @@ test "a story isn't filed if its embargo is blank or can't be read" with scenari
     result = run_command("", input: "file storm\nAP\nweather\n22:00\n{embargo}\nlist\n")
     expect result.stdout.ends_with("Nothing has changed.\nNo stories are on the desk.\n")
   })
+}
+
+test "the slot picks by deadline, and can't pick an editor who has a conflict" with scenarios {
+  with_desk(
+    () => expect_dialog(
+      transcript: """
+        > next
+        1.  storm   Mon 21:00  filed  -
+        2.  budget  Mon 23:30  filed  -  embargo Tue 00:01
+        Next story?
+        > 1
+        1.  ann  0 stories
+        2.  bo   0 stories
+        Editor for storm?
+        > bo
+        storm is being edited (bo).
+        > assign bud
+        ann has a conflict with school-board.
+        1.  bo  1 story
+        Editor for budget?
+        > ann
+        Type a row's number or its name. Nothing has changed.
+        > next
+        1.  budget  Mon 23:30  filed  -  embargo Tue 00:01
+        Next story?
+        > 1
+        ann has a conflict with school-board.
+        1.  bo  1 story
+        Editor for budget?
+        > 1
+        budget is being edited (bo).
+        > next
+        No story is waiting for an editor.
+        > conflict bo
+        Subjects:
+        > taxes
+        bo is barred from: taxes.
+        budget needs another editor.
+        > edited budget
+        No: that story needs an editor first.
+        > assign budget
+        ann has a conflict with school-board.
+        bo has a conflict with taxes.
+        No editor on the desk can take budget.
+        """,
+      after: evening(),
+    )
+  )
+}
+
+test "a story is edited, headlined and sent back" with scenarios {
+  with_desk(
+    () => expect_dialog(
+      transcript: """
+        > back budget
+        No: that story is waiting to be assigned.
+        > headline storm
+        No: that story is being edited.
+        > edited storm
+        storm is waiting for its headline (ann).
+        > headline storm
+        Headline for storm:
+        > Snow shuts schools
+        storm is ready for release (ann).
+        > back storm
+        Note on storm:
+        > Only two are shut
+        storm is waiting for its headline (ann).
+        > list
+        SLUG    DUE        STATE     EDITOR  WATCH
+        storm   Mon 21:00  headline  ann     sent back
+        budget  Mon 23:30  filed     -       embargo Tue 00:01
+        > find orm
+        Slug      storm
+        From      AP
+        Subjects  weather
+        Deadline  Mon 21:00
+        Embargo   none
+        State     headline
+        Editor    ann
+        Headline  Snow shuts schools
+        Note      Only two are shut
+        """,
+      after: evening() + "assign storm\nann\n",
+    )
+  )
 }

@@ -10,7 +10,7 @@ import ./stories { Story }
 import ./times { WallClock }
 import ./views
 
-part session_editors, session_stories
+part session_editors, session_stories, session_moves
 
 pub type Session { pub readonly desk: Desk, zone: Zone, dialog: Dialog, is_closed: Bool = false }
 
@@ -31,6 +31,7 @@ pub fn Session.step(edit self) -> Text? {
       Mistake(mistake) => mistake.message
       Unanswered(unanswered) => "{unanswered.why} Nothing has changed."
       desk.Refusal(refusal) => views.desk_refusal(refusal)
+      stories.Refusal(refusal) => views.story_refusal(refusal, clock_in(@zone))
       else => fail e
     }
   }
@@ -41,6 +42,11 @@ fn Session.run(edit self, command: Command, operand: Str) -> Text {
     :list => views.story_list(@desk, clock_in(@zone))
     :find => @show(@choose_story(operand))
     :file => @file(operand)
+    :next => @assign_next()
+    :assign => @assign(@choose_story(operand))
+    :edited => @finish_editing(@choose_story(operand))
+    :headline => @write_headline(@choose_story(operand))
+    :back => @send_back(@choose_story(operand))
     :editors => views.editor_list(@desk)
     :join => @join(operand)
     :leave => @leave(@choose_editor(operand))

@@ -1,10 +1,10 @@
 // The text that's shown for stories, editors and refusals.
 import idmap { Id }
 import unicode
-import ./desk { Desk, Editor, Refusal }
+import ./desk { Conflict, Desk, Editor, Refusal }
 import ./names { Name }
 import ./ranking
-import ./stories { Story }
+import ./stories { State, Story }
 import ./times { WallClock }
 
 // Lists the stories by deadline, with those that have been released at the end.
@@ -87,9 +87,35 @@ pub fn desk_refusal(refusal: Refusal) -> Text {
   match refusal {
     :slug_taken(slug) => "There's already a story called {slug}."
     :already_joined(name) => "{name} is already on the desk."
-    :barred(conflict) => "{conflict.editor} has a conflict with {conflict.subject}."
-    :no_editor => "That story needs an editor first."
+    :barred(conflict) => barred(conflict)
+    :no_editor => "No: that story needs an editor first."
   }
+}
+
+pub fn story_refusal(refusal: stories.Refusal, clock: WallClock) -> Text {
+  match refusal {
+    :wrong_state(state) => "No: that story {progress(state)}."
+    :embargoed(lifts) => "No: that story is under embargo until {clock.show(lifts)}."
+  }
+}
+
+// Says where a story has got to, after a move.
+pub fn position(desk: Desk, id: Id<Story>) -> Text {
+  story = desk.stories.at(id)
+  holder = if desk.editor_of(id) is some(editor) { " ({desk.editors.at(editor).name})" } else { "" }
+  "{story.slug} {progress(story.state)}{holder}."
+}
+
+table progress(state: State) -> Str {
+  :filed    => "is waiting to be assigned"
+  :editing  => "is being edited"
+  :headline => "is waiting for its headline"
+  :ready    => "is ready for release"
+  :released => "has been released"
+}
+
+pub fn barred(conflict: Conflict) -> Text {
+  "{conflict.editor} has a conflict with {conflict.subject}."
 }
 
 fn slugs(desk: Desk, ids: [Id<Story>]) -> List<Name> {
