@@ -10,6 +10,7 @@ pub table Command | operand: Str | summary: Str {
   assign          | "STORY"      | "give a story to an editor, or to a different one"
   edited          | "STORY"      | "finish editing, and send the story on for a headline"
   headline        | "STORY"      | "write the headline, which makes the story ready"
+  release         | "STORY"      | "release a ready story for publication"
   back            | "STORY"      | "send a story back one step, with a note"
   editors         | ""           | "list the editors, their stories and their conflicts"
   join            | "NAME"       | "add an editor to the desk"

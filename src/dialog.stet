@@ -36,6 +36,19 @@ pub fn Dialog.pick(edit self, question: Str, rows: [List<Text>]) -> Size {
   })
 }
 
+// Only y or yes is a yes, and a blank is a no.
+pub fn Dialog.confirm(edit self, question: Str) -> Bool {
+  @ask("{question} [y/N]", "Answer yes or no.", parse_yes_or_no)
+}
+
+fn parse_yes_or_no(typed: Str) -> Bool? {
+  match typed.lower_ascii() {
+    "y" | "yes" => true
+    "n" | "no" | "" => false
+    else => none
+  }
+}
+
 // Prints each line with its control characters replaced, since notes and headlines get pasted in.
 pub fn say(text: Str) {
   for line in text.lines() { Console.print(printf.replace_control_chars(line)) }

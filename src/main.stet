@@ -12,6 +12,11 @@ data Options {}
 
 Options is cli.Cli
 
+// A story is only released after a yes to the same command's question, and by the clock's time.
+claim before desk.Desk.release(_, _, now) inside session.Session.step {
+  last dialog.Dialog.confirm returned true and last Clock.now returned now
+}
+
 fn run() {
   var session = Session(Desk(), zone.local(system.time_zone()))
   while session.step() is some(reply) { dialog.say(reply) }

@@ -1,5 +1,5 @@
 // These tests run the real main on a simulated machine.
-import server/scenarios { run_command }
+import server/scenarios { becomes_true, move_clock, run_command, start_command }
 import ./commands
 
 // In this zone, the machine starts at 18:00 on Monday 1 March 2027.
@@ -158,87 +158,146 @@ test "a story isn't filed if its embargo is blank or can't be read" with scenari
 }
 
 test "the slot picks by deadline, and can't pick an editor who has a conflict" with scenarios {
-  with_desk(
-    () => expect_dialog(
-      transcript: """
-        > next
-        1.  storm   Mon 21:00  filed  -
-        2.  budget  Mon 23:30  filed  -  embargo Tue 00:01
-        Next story?
-        > 1
-        1.  ann  0 stories
-        2.  bo   0 stories
-        Editor for storm?
-        > bo
-        storm is being edited (bo).
-        > assign bud
-        ann has a conflict with school-board.
-        1.  bo  1 story
-        Editor for budget?
-        > ann
-        Type a row's number or its name. Nothing has changed.
-        > next
-        1.  budget  Mon 23:30  filed  -  embargo Tue 00:01
-        Next story?
-        > 1
-        ann has a conflict with school-board.
-        1.  bo  1 story
-        Editor for budget?
-        > 1
-        budget is being edited (bo).
-        > next
-        No story is waiting for an editor.
-        > conflict bo
-        Subjects:
-        > taxes
-        bo is barred from: taxes.
-        budget needs another editor.
-        > edited budget
-        No: that story needs an editor first.
-        > assign budget
-        ann has a conflict with school-board.
-        bo has a conflict with taxes.
-        No editor on the desk can take budget.
-        """,
-      after: evening(),
-    )
-  )
+  transcript = """
+    > next
+    1.  storm   Mon 21:00  filed  -
+    2.  budget  Mon 23:30  filed  -  embargo Tue 00:01
+    Next story?
+    > 1
+    1.  ann  0 stories
+    2.  bo   0 stories
+    Editor for storm?
+    > bo
+    storm is being edited (bo).
+    > assign bud
+    ann has a conflict with school-board.
+    1.  bo  1 story
+    Editor for budget?
+    > ann
+    Type a row's number or its name. Nothing has changed.
+    > next
+    1.  budget  Mon 23:30  filed  -  embargo Tue 00:01
+    Next story?
+    > 1
+    ann has a conflict with school-board.
+    1.  bo  1 story
+    Editor for budget?
+    > 1
+    budget is being edited (bo).
+    > next
+    No story is waiting for an editor.
+    > conflict bo
+    Subjects:
+    > taxes
+    bo is barred from: taxes.
+    budget needs another editor.
+    > edited budget
+    No: that story needs an editor first.
+    > assign budget
+    ann has a conflict with school-board.
+    bo has a conflict with taxes.
+    No editor on the desk can take budget.
+    """
+  with_desk(() => expect_dialog(transcript, after: evening()))
 }
 
 test "a story is edited, headlined and sent back" with scenarios {
+  transcript = """
+    > back budget
+    No: that story is waiting to be assigned.
+    > headline storm
+    No: that story is being edited.
+    > edited storm
+    storm is waiting for its headline (ann).
+    > headline storm
+    Headline for storm:
+    > Snow shuts schools
+    storm is ready for release (ann).
+    > back storm
+    Note on storm:
+    > Only two are shut
+    storm is waiting for its headline (ann).
+    > list
+    SLUG    DUE        STATE     EDITOR  WATCH
+    storm   Mon 21:00  headline  ann     sent back
+    budget  Mon 23:30  filed     -       embargo Tue 00:01
+    > find orm
+    Slug      storm
+    From      AP
+    Subjects  weather
+    Deadline  Mon 21:00
+    Embargo   none
+    State     headline
+    Editor    ann
+    Headline  Snow shuts schools
+    Note      Only two are shut
+    """
+  with_desk(() => expect_dialog(transcript, after: evening() + "assign storm\nann\n"))
+}
+
+fn readying(slug: Str) -> Text {
+  "assign {slug}\nbo\nedited {slug}\nheadline {slug}\nBig news\n"
+}
+
+test "a release is confirmed, and is final" with scenarios {
+  transcript = """
+    > release budget
+    No: that story is under embargo until Tue 00:01.
+    > release storm
+    Slug      storm
+    From      AP
+    Subjects  weather
+    Deadline  Mon 21:00
+    Embargo   none
+    State     ready
+    Editor    bo
+    Headline  Big news
+    Release storm? [y/N]
+    > Yes
+    storm has been released.
+    > release storm
+    No: that story has been released.
+    > back storm
+    No: that story has been released.
+    > assign storm
+    No: that story has been released.
+    > list
+    SLUG    DUE        STATE     EDITOR  WATCH
+    budget  Mon 23:30  ready     bo      embargo Tue 00:01
+    storm   Mon 21:00  released  -
+    """
   with_desk(
-    () => expect_dialog(
-      transcript: """
-        > back budget
-        No: that story is waiting to be assigned.
-        > headline storm
-        No: that story is being edited.
-        > edited storm
-        storm is waiting for its headline (ann).
-        > headline storm
-        Headline for storm:
-        > Snow shuts schools
-        storm is ready for release (ann).
-        > back storm
-        Note on storm:
-        > Only two are shut
-        storm is waiting for its headline (ann).
-        > list
-        SLUG    DUE        STATE     EDITOR  WATCH
-        storm   Mon 21:00  headline  ann     sent back
-        budget  Mon 23:30  filed     -       embargo Tue 00:01
-        > find orm
-        Slug      storm
-        From      AP
-        Subjects  weather
-        Deadline  Mon 21:00
-        Embargo   none
-        State     headline
-        Editor    ann
-        Headline  Snow shuts schools
-        Note      Only two are shut
-        """,
-      after: evening() + "assign storm\nann\n",
-    )
+    () => expect_dialog(transcript, after: evening() + readying("budget") + readying("storm"))
   )
+}
+
+test "nothing but a yes releases a story" with scenarios {
+  answer = each("n\n", "\n", "yes please\n", "release storm\n", "")
+  with_desk(() => {
+    result = run_command("", input: "{evening()}{readying("storm")}release storm\n{answer}")
+    expect result.stdout.contains("Release storm?") and not result.stdout.contains("been released")
+  })
+}
+
+// Types into a program that's still running, and waits for the end of its reply.
+fn exchange(app: scenarios.HostProcess, typed: Str, reply: Str) {
+  seen = app.stdout().size
+  app.type_text(typed)
+  expect becomes_true(1s, () => app.stdout()[seen..].ends_with("{reply}\n"))
+}
+
+test "an embargo is judged by the clock at the moment of the yes" with scenarios {
+  with_desk(() => {
+    app = start_command("")
+    held = "No: that story is under embargo until Tue 00:01."
+    exchange(app, evening() + readying("budget"), "budget is ready for release (bo).")
+    move_clock(6h)
+    exchange(app, "release budget\n", held)
+    move_clock(1m)
+    exchange(app, "release budget\n", "Release budget? [y/N]")
+    move_clock(-1m)
+    exchange(app, "y\n", held)
+    move_clock(1m)
+    exchange(app, "release budget\ny\n", "budget has been released.")
+  })
 }

@@ -46,6 +46,7 @@ fn Session.run(edit self, command: Command, operand: Str) -> Text {
     :assign => @assign(@choose_story(operand))
     :edited => @finish_editing(@choose_story(operand))
     :headline => @write_headline(@choose_story(operand))
+    :release => @release(@choose_story(operand))
     :back => @send_back(@choose_story(operand))
     :editors => views.editor_list(@desk)
     :join => @join(operand)

@@ -37,6 +37,17 @@ fn Session.write_headline(edit self, id: Id<Story>) -> Text {
   views.position(@desk, id)
 }
 
+fn Session.release(edit self, id: Id<Story>) -> Text {
+  @desk.check_release(id, Clock.now())
+  slug = @desk.stories.at(id).slug
+  dialog.say(@show(id))
+  if not @dialog.confirm("Release {slug}?") { return "{slug} was not released." }
+
+  // The clock is read again, since it may have been corrected while the question was open.
+  @desk.release(id, Clock.now())
+  views.position(@desk, id)
+}
+
 fn Session.send_back(edit self, id: Id<Story>) -> Text {
   _ = @desk.stories.at(id).previous_state()
   note = @ask_text("Note on {@desk.stories.at(id).slug}:")
