@@ -12,6 +12,11 @@ pub table Command | operand: Str | summary: Str {
   headline        | "STORY"      | "write the headline, which makes the story ready"
   release         | "STORY"      | "release a ready story for publication"
   back            | "STORY"      | "send a story back one step, with a note"
+  deadline        | "STORY"      | "change a story's deadline"
+  embargo         | "STORY"      | "set, move or lift a story's embargo"
+  tag             | "STORY"      | "add subjects to a story"
+  spike           | "STORY"      | "kill a story that hasn't been released"
+  clear           | ""           | "forget the released stories, so their slugs can be used again"
   editors         | ""           | "list the editors, their stories and their conflicts"
   join            | "NAME"       | "add an editor to the desk"
   leave           | "EDITOR"     | "take an editor off the desk"

@@ -301,3 +301,77 @@ test "an embargo is judged by the clock at the moment of the yes" with scenarios
     exchange(app, "release budget\ny\n", "budget has been released.")
   })
 }
+
+test "an embargo can be extended freely, but shortening it takes a yes" with scenarios {
+  transcript = """
+    > embargo budget
+    budget is waiting to be assigned.
+    Embargo (a time, or none):
+    > 06:00
+    budget has an embargo until Tue 06:00.
+    > embargo budget
+    budget is waiting to be assigned.
+    Embargo (a time, or none):
+    > 05:59
+    budget is under embargo until Tue 06:00. Has that been cut short? [y/N]
+    > n
+    The embargo stands.
+    > embargo budget
+    budget is waiting to be assigned.
+    Embargo (a time, or none):
+    > none
+    budget is under embargo until Tue 06:00. Has that been cut short? [y/N]
+    > y
+    budget has no embargo.
+    > deadline budget
+    budget is waiting to be assigned.
+    Deadline:
+    > 19:00
+    budget is due at Mon 19:00.
+    > list
+    SLUG    DUE        STATE  EDITOR  WATCH
+    budget  Mon 19:00  filed  -
+    storm   Mon 21:00  filed  -
+    """
+  with_desk(() => expect_dialog(transcript, after: evening()))
+}
+
+test "a new subject can cost a story its editor" with scenarios {
+  transcript = """
+    > tag storm
+    storm is being edited (ann).
+    Subjects:
+    > school board, roads
+    storm is about: weather, school-board, roads.
+    ann has a conflict with school-board.
+    storm needs another editor.
+    """
+  with_desk(() => expect_dialog(transcript, after: evening() + "assign storm\nann\n"))
+}
+
+test "spike removes an unreleased story, and clear the released ones" with scenarios {
+  transcript = """
+    > spike storm
+    No: that story has been released.
+    > clear
+    Forget 1 released story? [y/N]
+    > y
+    Cleared 1 released story.
+    > clear
+    There are no released stories to clear.
+    > spike budget
+    budget is waiting to be assigned.
+    Spike budget? [y/N]
+    >
+    budget stays.
+    > spike budget
+    budget is waiting to be assigned.
+    Spike budget? [y/N]
+    > y
+    budget is spiked.
+    > list
+    No stories are on the desk.
+    """
+  released = evening() + readying("storm") + "release storm\ny\n"
+  with_desk(() => expect_dialog(transcript, after: released))
+}

@@ -48,6 +48,11 @@ fn Session.run(edit self, command: Command, operand: Str) -> Text {
     :headline => @write_headline(@choose_story(operand))
     :release => @release(@choose_story(operand))
     :back => @send_back(@choose_story(operand))
+    :deadline => @change_deadline(@choose_story(operand))
+    :embargo => @change_embargo(@choose_story(operand))
+    :tag => @add_subjects(@choose_story(operand))
+    :spike => @spike(@choose_story(operand))
+    :clear => @clear_released()
     :editors => views.editor_list(@desk)
     :join => @join(operand)
     :leave => @leave(@choose_editor(operand))

@@ -14,6 +14,70 @@ fn Session.file(edit self, operand: Str) -> Text {
   "Filed.\n{@show(id)}"
 }
 
+fn Session.change_deadline(edit self, id: Id<Story>) -> Text {
+  slug = @begin_change(id)
+  deadline = @ask_deadline()
+  @desk.set_deadline(id, deadline)
+  "{slug} is due at {clock_in(@zone).show(deadline)}."
+}
+
+// Shortening an embargo that's in force is the one way around it, so that takes a yes.
+fn Session.change_embargo(edit self, id: Id<Story>) -> Text {
+  slug = @begin_change(id)
+  embargo = @ask_embargo()
+  clock = clock_in(@zone)
+  if @desk.stories.at(id).held_until(clock.now) is some(lifts) and is_sooner(embargo, lifts) {
+    question = "{slug} is under embargo until {clock.show(lifts)}. Has that been cut short?"
+    if not @dialog.confirm(question) { return "The embargo stands." }
+  }
+
+  @desk.set_embargo(id, embargo)
+  match embargo {
+    some(lifts) => "{slug} has an embargo until {clock.show(lifts)}."
+    none => "{slug} has no embargo."
+  }
+}
+
+fn is_sooner(embargo: Moment?, than: Moment) -> Bool {
+  if embargo is some(lifts) { lifts < than } else { true }
+}
+
+fn Session.add_subjects(edit self, id: Id<Story>) -> Text {
+  slug = @begin_change(id)
+  var lost_editor = ""
+  for subject in @ask_subjects() {
+    if @desk.add_subject(id, subject) is some(conflict) {
+      lost_editor = "\n{views.barred(conflict)}{views.freed_lines(@desk, [id])}"
+    }
+  }
+
+  "{slug} is about: {names.join(@desk.stories.at(id).subjects)}.{lost_editor}"
+}
+
+fn Session.spike(edit self, id: Id<Story>) -> Text {
+  slug = @begin_change(id)
+  if not @dialog.confirm("Spike {slug}?") { return "{slug} stays." }
+  @desk.remove_story(id)
+  "{slug} is spiked."
+}
+
+fn Session.clear_released(edit self) -> Text {
+  released = @desk.stories.ids().filter(id => @desk.stories.at(id).state is :released)
+  if released.is_empty() { return "There are no released stories to clear." }
+  count = released.size.with_noun("released story", "released stories")
+  if not @dialog.confirm("Forget {count}?") { return "Nothing was cleared." }
+  for id in released { @desk.remove_story(id) }
+  "Cleared {count}."
+}
+
+// Fails if the story has been released. Otherwise says which it is, since only a part of its slug
+// may have been typed, and returns the slug.
+fn Session.begin_change(self, id: Id<Story>) -> Name {
+  @desk.stories.at(id).check_unreleased()
+  dialog.say(views.position(@desk, id))
+  @desk.stories.at(id).slug
+}
+
 fn Session.show(self, id: Id<Story>) -> Text { views.story_card(@desk, id, clock_in(@zone)) }
 
 fn Session.ask_text(edit self, question: Str) -> Text {
