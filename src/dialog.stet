@@ -1,32 +1,97 @@
-// Asks the slot questions, a whole line at a time.
+// Asks the slot questions. On a terminal it has line editing, history and menus, and anywhere else
+// it prints and reads plain lines.
 import io
 import printf
+import screen_io
+import terminal
 import unicode
+import extra/prompt
+import extra/term_ui
 
-pub type Dialog { input: io.Reader }
+// `lines` has a line editor for each question, so that each has its own history.
+pub type Dialog { input: io.Reader, has_terminal: Bool, lines: Map<Text, prompt.Input> = Map() }
 
 // A question got no usable answer, so the command that asked it does nothing.
 pub data Unanswered { why: Text }
 
-pub fn Dialog.new() -> Dialog { Dialog { input: io.stdin() } }
+const canceled = Unanswered { why: "Canceled." }
 
-// Returns none when the input has ended.
-pub fn Dialog.read_command(edit self) -> Text? {
-  unicode.trim((try @input.read_line()).utf8_lossy())
+pub fn Dialog.new() -> Dialog {
+  Dialog { input: io.stdin(), has_terminal: Terminal.is_terminal(:input) and can_draw() }
+}
+
+fn can_draw() -> Bool {
+  terminal.prompt(_ => true) catch terminal.NoTerminal {} { false }
+}
+
+// Returns none when the input has ended. Tab completes any of `words`.
+pub fn Dialog.read_command(edit self, words: [Text]) -> Text? {
+  if not @has_terminal { return unicode.trim((try @input.read_line()).utf8_lossy()) }
+  match @edit_line("desk>", words) {
+    :text(typed) => unicode.trim(typed)
+    :interrupted => ""
+    :eof => none
+  }
 }
 
 // Asks for a value. `hint` says what's wanted, and is shown if `parse` refuses the answer.
-pub fn Dialog.ask<T: Owned>(edit self, question: Str, hint: Str, parse: fn(Str) -> T?) -> T {
-  say(question)
-  line = @input.read_line() else fail Unanswered { why: "The input ended." }
-  typed = line.utf8() else fail Unanswered { why: "That isn't UTF-8." }
+pub fn Dialog.ask<T: Owned>(
+  edit self,
+  question: Str,
+  hint: Str,
+  parse: fn(Str) -> T?,
+  words: [Text] = [],
+) -> T {
+  loop {
+    if parse(unicode.trim(@read_answer(question, words))) is some(value) { return value }
 
-  // Asking again would take a script's next line as the answer to the wrong question.
-  parse(unicode.trim(typed)) else fail Unanswered { why: hint }
+    // Asking again would take a script's next line as the answer to the wrong question.
+    if not @has_terminal { fail Unanswered { why: hint } }
+    say(hint)
+  }
 }
 
 // Shows a menu, and returns the index of the chosen row. A row's first cell is its name.
 pub fn Dialog.pick(edit self, question: Str, rows: [List<Text>]) -> Size {
+  if not @has_terminal { return @pick_by_number(question, rows) }
+  var menu = prompt.Menu.new(question, unicode.format_table(rows, []).lines().map(row => "{row}"))
+  terminal.prompt(screen => with screen_io.ScreenIo = screen {
+    (menu.select() catch screen_io.Interrupted {} { none }) else fail canceled
+  })
+}
+
+// Only y or yes is a yes, and a blank is a no.
+pub fn Dialog.confirm(edit self, question: Str) -> Bool {
+  if not @has_terminal {
+    return @ask("{question} [y/N]", "Answer yes or no.", parse_yes_or_no)
+  }
+
+  terminal.prompt(screen => with screen_io.ScreenIo = screen {
+    prompt.confirm(question, false) catch screen_io.Interrupted {} { fail canceled }
+  })
+}
+
+fn Dialog.read_answer(edit self, question: Str, words: [Text]) -> Text {
+  if @has_terminal {
+    :text(typed) = @edit_line(question, words) else fail canceled
+    return typed
+  }
+
+  say(question)
+  line = @input.read_line() else fail Unanswered { why: "The input ended." }
+  line.utf8() else fail Unanswered { why: "That isn't UTF-8." }
+}
+
+fn Dialog.edit_line(edit self, label: Str, words: [Text]) -> prompt.LineResult {
+  edit line = @lines.get_or_insert(label, prompt.Input.new("{label} ", []))
+  terminal.prompt(screen => with screen_io.ScreenIo = screen {
+    line.read(complete: typed => term_ui.completions(typed, word_breaks, words))
+  })
+}
+
+const word_breaks = ascii_set(" ,;")
+
+fn Dialog.pick_by_number(edit self, question: Str, rows: [List<Text>]) -> Size {
   var numbered = List<List<Text>>()
   for index, row in rows { numbered.push(["{index + 1}."] + row) }
   say(unicode.format_table(numbered, [:right]))
@@ -34,11 +99,6 @@ pub fn Dialog.pick(edit self, question: Str, rows: [List<Text>]) -> Size {
     if typed.to_int() is some(number) and 1 <= number <= rows.size { return number - 1 }
     rows.find_where(row => unicode.equals_no_case(row[0], typed))
   })
-}
-
-// Only y or yes is a yes, and a blank is a no.
-pub fn Dialog.confirm(edit self, question: Str) -> Bool {
-  @ask("{question} [y/N]", "Answer yes or no.", parse_yes_or_no)
 }
 
 fn parse_yes_or_no(typed: Str) -> Bool? {

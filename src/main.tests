@@ -1,5 +1,6 @@
 // These tests run the real main on a simulated machine.
-import server/scenarios { becomes_true, move_clock, run_command, start_command }
+import extra/tui
+import server/scenarios { HostProcess, becomes_true, move_clock, run_command, start_command }
 import ./commands
 
 // In this zone, the machine starts at 18:00 on Monday 1 March 2027.
@@ -280,7 +281,7 @@ test "nothing but a yes releases a story" with scenarios {
 }
 
 // Types into a program that's still running, and waits for the end of its reply.
-fn exchange(app: scenarios.HostProcess, typed: Str, reply: Str) {
+fn exchange(app: HostProcess, typed: Str, reply: Str) {
   seen = app.stdout().size
   app.type_text(typed)
   expect becomes_true(1s, () => app.stdout()[seen..].ends_with("{reply}\n"))
@@ -374,4 +375,70 @@ test "spike removes an unreleased story, and clear the released ones" with scena
     """
   released = evening() + readying("storm") + "release storm\ny\n"
   with_desk(() => expect_dialog(transcript, after: released))
+}
+
+// Types the keys at a terminal, and waits for the screen to end with the text.
+fn press(app: HostProcess, keys: Str, expected: Str) {
+  app.type_text(keys)
+  _ = becomes_true(1s, () => screen(app).ends_with(expected))
+  expect screen(app).last_bytes(expected.size) == expected
+}
+
+fn screen(app: HostProcess) -> Text {
+  var pane = tui.Pane.new(80, 24, 0)
+  _ = pane.push(app.terminal_output().bytes)
+  pane.frame(0).text().trim_end()
+}
+
+fn evening_at_terminal() -> HostProcess {
+  app = start_command("", has_terminal: true)
+  press(app, evening().replace("\n", "\r"), "Editor    -\ndesk>")
+  app
+}
+
+const up = "\u{1b}[A"
+const down = "\u{1b}[B"
+
+test "at a terminal, a story goes from the menu to a confirmed release" with scenarios {
+  with_desk(() => {
+    app = evening_at_terminal()
+    press(app, "next\r", "budget  Mon 23:30  filed  -  embargo Tue 00:01")
+    press(app, "\r", "bo   0 stories")
+    press(app, "{down}\r", "storm is being edited (bo).\ndesk>")
+    press(app, "edited sto\t\r", "storm is waiting for its headline (bo).\ndesk>")
+    press(app, "headline storm\r\r", "That can't be blank.\nHeadline for storm:")
+    press(app, "Snow\rrelease storm\r", "Release storm? [y/N]")
+    press(app, "\r", "storm was not released.\ndesk>")
+    press(app, "{up}\ry\r", "storm has been released.\ndesk>")
+    app.type_text("\u{4}")
+    expect app.wait_for_exit(1s) == 0
+  })
+}
+
+test "at a terminal, the slug prompt remembers earlier slugs" with scenarios {
+  with_desk(() => {
+    app = evening_at_terminal()
+    press(app, "find\rudg\r", "Editor    -\ndesk>")
+    press(app, "list\rback\r{up}", "Slug: udg")
+  })
+}
+
+test "at a terminal, Ctrl-C gives up one command and not the desk" with scenarios {
+  (keys, shown) = each(
+    ("file arts\r", "From (reporter or wire):"),
+    ("assign storm\r", "bo   0 stories"),
+    ("spike storm\r", "Spike storm? [y/N]"),
+  )
+  with_desk(() => {
+    app = evening_at_terminal()
+    press(app, keys, shown)
+    press(app, "\u{3}", "Canceled. Nothing has changed.\ndesk>")
+  })
+}
+
+test "a terminal that can't draw gets plain lines" with scenarios {
+  with_desk(() => {
+    app = start_command("TERM=dumb", has_terminal: true)
+    press(app, "join\rann\r", "ann has joined the desk.")
+  })
 }

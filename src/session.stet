@@ -21,7 +21,7 @@ pub fn Session.new(take desk: Desk, take zone: Zone) -> Session {
 // Reads and runs one command, and returns its reply. Returns none once the slot has finished.
 pub fn Session.step(edit self) -> Text? {
   if @is_closed { return none }
-  line = try @dialog.read_command()
+  line = try @dialog.read_command(@command_words())
   if line.is_empty() { return "" }
   {
     (command, operand) = commands.parse(line)
@@ -70,11 +70,29 @@ fn clock_in(zone: Zone) -> WallClock { WallClock { zone, now: Clock.now() } }
 const name_hint = "A name needs a letter or a digit."
 
 // Returns the name that was typed after the command, or asks for one if nothing was.
-fn Session.name_from(edit self, operand: Str, question: Str) -> Name {
-  if operand.is_empty() { return @dialog.ask(question, name_hint, names.parse) }
+fn Session.name_from(edit self, operand: Str, question: Str, known: [Text] = []) -> Name {
+  if operand.is_empty() { return @dialog.ask(question, name_hint, names.parse, known) }
   names.parse(operand) else fail Mistake { message: name_hint }
 }
 
 fn Session.ask_subjects(edit self) -> List<Name> {
-  @dialog.ask("Subjects:", "Give one subject or more, with commas between them.", names.parse_list)
+  hint = "Give one subject or more, with commas between them."
+  @dialog.ask("Subjects:", hint, names.parse_list, @subjects())
+}
+
+// These are the words that Tab completes.
+fn Session.command_words(self) -> List<Text> {
+  Set.of(Command.all.map(command => "{command.name}") + @slugs() + @editor_names()).keys()
+}
+
+fn Session.slugs(self) -> List<Text> { @desk.stories.values.map(story => story.slug.spelling) }
+
+fn Session.editor_names(self) -> List<Text> {
+  @desk.editors.values.map(editor => editor.name.spelling)
+}
+
+fn Session.subjects(self) -> List<Text> {
+  declared = @desk.conflicts.map(conflict => conflict.subject)
+  tagged = @desk.stories.values.flat_map(story => story.subjects)
+  Set.of((declared + tagged).map(subject => subject.spelling)).keys()
 }

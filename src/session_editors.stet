@@ -24,7 +24,7 @@ fn Session.declare_conflicts(edit self, editor: Id<Editor>) -> Text {
 
 // Finds an editor by their name or a part of it, and shows a menu if that fits several.
 fn Session.choose_editor(edit self, operand: Str) -> Id<Editor> {
-  typed = @name_from(operand, "Editor:")
+  typed = @name_from(operand, "Editor:", @editor_names())
   if @desk.find_editor(typed) is some(editor) { return editor }
   found = @desk.editors.ids()
     .filter(editor => @desk.editors.at(editor).name.spelling.contains(typed.spelling))
