@@ -1,29 +1,46 @@
 // copydesk: the story queue of a night copy desk.
 import cli
+import error
 import io
 import system
 import zone
-import ./desk { Desk }
+import ./desk
 import ./dialog
 import ./session { Session }
+import ./storage
 
 // Runs a copy desk's story queue. Type help at its prompt for the commands.
-data Options {}
+data Options {
+  folder: cli.File?,  // where the desk is saved (default: data)
+}
 
-Options is cli.Cli
+Options is cli.Cli { folder as "FOLDER" }
 
 // A story is only released after a yes to the same command's question, and by the clock's time.
 claim before desk.Desk.release(_, _, now) inside session.Session.step {
   last dialog.Dialog.confirm returned true and last Clock.now returned now
 }
 
-fn run() {
-  var session = Session(Desk(), zone.local(system.time_zone()))
-  while session.step() is some(reply) { dialog.say(reply) }
+// A reply is only shown once its change has been saved. If a save fails, the program stops, so that
+// the slot never works on a desk that the next run wouldn't have.
+fn run(folder: Path) {
+  local_zone = zone.local(system.time_zone())
+  var (saved, opened) = storage.open(folder)
+  var session = Session(opened, local_zone)
+  while session.step() is some(reply) {
+    saved.save(session.desk) catch e {
+      fail error.other("that change may not have been saved: {e}")
+    }
+
+    dialog.say(reply)
+  }
 }
 
 fn main() -> u8 {
-  _ = cli.read<Options>("copydesk") catch e { return cli.report(e) }
-  run() catch e { return io.report(1, "copydesk: {e}") }
+  options = cli.read<Options>("copydesk") catch e { return cli.report(e) }
+  run(if options.folder is some(folder) { folder.path() } else { "data" }) catch e {
+    return io.report(1, "copydesk: {e}")
+  }
+
   0
 }

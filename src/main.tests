@@ -1,6 +1,9 @@
 // These tests run the real main on a simulated machine.
 import extra/tui
-import server/scenarios { HostProcess, becomes_true, move_clock, run_command, start_command }
+import server/scenarios {
+  CommandResult, HostProcess, becomes_true, check_all_or_nothing, move_clock, read_file,
+  run_command, set_disk_fault, start_command, write_file,
+}
 import ./commands
 
 // In this zone, the machine starts at 18:00 on Monday 1 March 2027.
@@ -440,5 +443,58 @@ test "a terminal that can't draw gets plain lines" with scenarios {
   with_desk(() => {
     app = start_command("TERM=dumb", has_terminal: true)
     press(app, "join\rann\r", "ann has joined the desk.")
+  })
+}
+
+test "the next run has the same stories, embargoes and conflicts" with scenarios {
+  with_desk(() => {
+    _ = run_command("", input: evening() + readying("budget"))
+    expect_dialog("""
+      > editors
+      EDITOR  STORIES  CONFLICTS
+      ann     -        school-board
+      bo      budget   -
+      > release budget
+      No: that story is under embargo until Tue 00:01.
+      """)
+    expect run_command("sports", input: "list\n").stdout == "No stories are on the desk.\n"
+  })
+}
+
+test "a second terminal can't open the same desk" with scenarios {
+  with_desk(() => {
+    first = start_command("")
+    exchange(first, "join ann\n", "ann has joined the desk.")
+    expect run_command("", input: "join bo\n")
+      == CommandResult { exit_code: 1, stderr: "copydesk: this desk is open in another terminal\n" }
+    first.signal(:kill)
+    _ = first.wait_for_exit(1s)
+    expect_dialog("> join ann\nann is already on the desk.")
+  })
+}
+
+test "whatever fails, a change is saved whole or not at all" with scenarios {
+  with_desk(() => {
+    _ = run_command("", input: evening() + readying("storm"))
+    check_all_or_nothing("", input: "conflict bo\nweather, taxes\n")
+  })
+}
+
+test "a release that can't be saved isn't reported as done" with scenarios {
+  with_desk(() => {
+    _ = run_command("", input: evening() + readying("storm"))
+    set_disk_fault(:full)
+    result = run_command("", input: "release storm\ny\nlist\n")
+    expect result.stdout.ends_with("Release storm? [y/N]\n")
+    expect result.exit_code == 1 and result.stderr.contains("may not have been saved")
+  })
+}
+
+test "a damaged file is reported and left alone" with scenarios {
+  with_desk(() => {
+    write_file("data/desk.json", `{"editors": [`)
+    result = run_command("", input: "join ann\n")
+    expect result.exit_code == 1 and result.stderr.starts_with("copydesk: desk.json is damaged")
+    expect read_file("data/desk.json") == `{"editors": [`
   })
 }

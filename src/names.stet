@@ -11,6 +11,10 @@ pub Name is Shown {
   fn text(self) -> Text { @spelling }
 }
 
+pub Name is FromText {
+  fn read(text: Str) -> Name? { parse(text) }
+}
+
 // Returns none if the text has no letter or digit.
 pub fn parse(typed: Str) -> Name? {
   var plain = ""

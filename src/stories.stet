@@ -1,4 +1,5 @@
 // One story, and the states that it moves through.
+import json { Json }
 import ./names { Name }
 
 // The states, in the order that a story goes through them.
@@ -22,6 +23,8 @@ pub type Story {
   claim if @released_at is some(released) and @embargo is some(lifts) { lifts <= released }
   // No story is released without a headline.
   claim if @state is :ready | :released { @headline is not none }
+
+pub Story is Json
 
 // Why a story can't take a step.
 pub type Refusal = wrong_state(State) | embargoed(until: Moment)

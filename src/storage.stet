@@ -1,0 +1,85 @@
+// Keeps the desk in a folder, so that closing the terminal loses no embargo and no conflict.
+import error
+import io
+import json { Json }
+import system
+import ./desk { Conflict, Desk }
+import ./names { Name }
+import ./stories { Story }
+import ./views
+
+// Ids mean nothing outside a run, so the file links a story to its editor by name.
+data SavedDesk { editors: List<Name>, conflicts: List<Conflict>, stories: List<SavedStory> }
+data SavedStory { story: Story, editor: Name? }
+
+SavedDesk is Json { is_saved = true }
+
+// `saved` is the desk as it was last read or written, so that a command that only looks saves
+// nothing.
+pub type Storage { file: Path, lock: io.Lock, saved: Text }
+
+// Returns the saved desk, and keeps any other run out of the folder until the Storage is dropped.
+pub fn open(folder: Path) -> (Storage, Desk) {
+  io.make_folders(folder)
+  lock = io.lock("{folder}/", 0s) catch io.Error { reason: :busy, .. } {
+    fail error.other("this desk is open in another terminal")
+  }
+
+  // The last run may have stopped partway through a save, leaving a file that a power cut could
+  // undo.
+  io.sync(folder)
+  file: Path = "{folder}/desk.json"
+  desk = load(file)
+  (Storage { file, lock, saved: encode(desk) }, desk)
+}
+
+pub fn Storage.save(edit self, desk: Desk) {
+  contents = encode(desk)
+  if contents == @saved { return }
+  io.save(@file, contents)
+  @saved = contents
+}
+
+fn load(file: Path) -> Desk {
+  contents = io.read(file) catch io.Error { reason: :missing, .. } { return Desk() }
+  decode(contents) catch e {
+    why = match e {
+      json.Error(problem) => "{problem}"
+      desk.Refusal(refusal) => views.desk_refusal(refusal)
+      stories.Refusal(_) | BadAssignment(_) => "a story has an editor that it can't have"
+    }
+
+    fail error.other("desk.json is damaged: {system.unquoted_line(why)}")
+  }
+}
+
+fn encode(desk: Desk) -> Text {
+  saved = SavedDesk {
+    editors: desk.editors.values.map(editor => editor.name),
+    conflicts: desk.conflicts,
+    stories: desk.stories.ids().map(id => SavedStory {
+      story: desk.stories.at(id),
+      editor: desk.editor_of(id).map(editor => desk.editors.at(editor).name),
+    }),
+  }
+
+  json.pretty(json.encode(saved)) + "\n"
+}
+
+data BadAssignment {}
+
+// The desk is rebuilt by its own methods, so a file that breaks one of its rules is refused.
+fn decode(contents: [u8]) -> Desk {
+  saved = json.decode_saved<SavedDesk>(contents)
+  var desk = Desk()
+  for name in saved.editors { _ = desk.add_editor(name) }
+  for conflict in saved.conflicts { _ = desk.declare(conflict) }
+  for entry in saved.stories {
+    id = desk.add_story(entry.story)
+    name = entry.editor else continue
+    if entry.story.state is :filed { fail BadAssignment {} }
+    desk.assign(id, desk.find_editor(name) else fail BadAssignment {})
+  }
+
+  desk
+}
