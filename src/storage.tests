@@ -1,3 +1,4 @@
+import idmap
 import ./desk { conflict, story_about }
 import ./names { name }
 import ./stories { at }
@@ -39,4 +40,126 @@ test "a file that breaks a rule is refused" {
   saved = encode(busy_desk())
   expect saved.contains(from)
   expect decode(saved.replace(from, to)) fails _
+}
+
+// A plain model of a night, written from the spec. Few values make the steps collide often.
+type Slug = budget | storm
+type Person = ann | bo
+type Topic = taxes | parks
+type Minute = Int where 0 <= it <= 3
+type Opening = Int where 0 <= it <= 7
+
+type Step =
+  | file(Slug, Topic, embargo: Minute?)
+  | assign(Slug, Person)
+  | forward(Slug, now: Minute)
+  | back(Slug)
+  | tag(Slug, Topic)
+  | embargo(Slug, Minute?)
+  | spike(Slug)
+  | join_or_leave(Person)
+  | conflict(Person, Topic)
+  | restart
+
+// `place` counts the states, from 0 for filed to 4 for released.
+data PlainStory { topics: List<Topic>, embargo: Minute?, place: Int = 0, editor: Person? = none }
+data Model { stories: Map<Slug, PlainStory>, people: Set<Person>, conflicts: Set<(Person, Topic)> }
+
+fn Model.take_step(edit self, step: Step) {
+  match step {
+    :file(slug, topic, embargo) =>
+      _ = @stories.get_or_insert(slug, PlainStory { topics: [topic], embargo })
+    :assign(slug, person) => if edit @stories.get(slug) is some(story) and story.place < 4 {
+      if @people.has(person) and not story.topics.any(topic => @conflicts.has((person, topic))) {
+        story.editor = person
+        story.place = max(story.place, 1)
+      }
+    }
+    :forward(slug, now) => if edit @stories.get(slug) is some(story) and story.editor is not none {
+      if story.place < 3 or now >= (story.embargo else 0) { story.place += 1 }
+    }
+    :back(slug) => if edit @stories.get(slug) is some(story) and 1 <= story.place <= 3 {
+      story.place -= 1
+    }
+    :tag(slug, topic) => if edit @stories.get(slug) is some(story) and story.place < 4 {
+      story.topics.push(topic)
+    }
+    :embargo(slug, embargo) => if edit @stories.get(slug) is some(story) and story.place < 4 {
+      story.embargo = embargo
+    }
+    :spike(slug) => _ = @stories.swap_remove(slug)
+    :join_or_leave(person) => if not @people.add(person) {
+      @people.retain(other => other != person)
+    }
+    :conflict(person, topic) => @conflicts.add((person, topic))
+    :restart => {}
+  }
+
+  for slug in @stories.keys() {
+    edit story = @stories.get(slug) else continue
+    person = story.editor else continue
+    is_barred = story.topics.any(topic => @conflicts.has((person, topic)))
+    if is_barred or not @people.has(person) or story.place is 0 | 4 { story.editor = none }
+  }
+}
+
+fn take_step(edit desk: Desk, step: Step) {
+  match step {
+    :file(slug, topic, embargo) => {
+      _ = desk.add_story(story_about(slug.name, [topic.name], embargo: embargo.map(m => at(m))))
+    }
+    :assign(slug, person) => {
+      editor = desk.find_editor(name(person.name)) else return
+      desk.assign(id_of(desk, slug), editor)
+    }
+    :forward(slug, now) => {
+      id = id_of(desk, slug)
+      match desk.stories.at(id).state {
+        :editing => desk.finish_editing(id)
+        :headline => desk.write_headline(id, "Big news")
+        else => desk.release(id, at(now))
+      }
+    }
+    :back(slug) => desk.send_back(id_of(desk, slug), "again")
+    :tag(slug, topic) => _ = desk.add_subject(id_of(desk, slug), name(topic.name))
+    :embargo(slug, embargo) => desk.set_embargo(id_of(desk, slug), embargo.map(m => at(m)))
+    :spike(slug) => desk.remove_story(id_of(desk, slug))
+    :join_or_leave(person) => match desk.find_editor(name(person.name)) {
+      some(editor) => _ = desk.remove_editor(editor)
+      none => _ = desk.add_editor(name(person.name))
+    }
+    :conflict(person, topic) => _ = desk.declare(conflict(person.name, topic.name))
+    :restart => desk = decode(encode(desk)) catch _ { panic("a saved desk can't be read back") }
+  }
+}
+
+data NotFiled {}
+
+fn id_of(desk: Desk, slug: Slug) -> idmap.Id<Story> {
+  desk.find_story(name(slug.name)) else fail NotFiled {}
+}
+
+test "a night with restarts agrees with a plain model" (opening: Opening, steps: List<Step>) {
+  // Random steps seldom get a story to its release, so some of the way is taken first.
+  head_start: List<Step> = [
+    :join_or_leave(:ann),
+    :join_or_leave(:bo),
+    :file(:budget, :taxes, 2),
+    :file(:storm, :parks, none),
+    :assign(:budget, :ann),
+    :forward(:budget, 0),
+    :forward(:budget, 0),
+  ]
+  var desk = Desk(), model = Model { stories: Map(), people: Set(), conflicts: Set() }
+  for step in head_start[..opening] + steps {
+    take_step(edit desk, step) catch _ {}  // The model says what a refused step leaves.
+    model.take_step(step)
+    expect desk.stories.size() == model.stories.size
+    for slug, plain in model.stories {
+      id = id_of(desk, slug)
+      editor = desk.editor_of(id).map(found => desk.editors.at(found).name)
+      expect Int(desk.stories.at(id).state) == plain.place
+      expect editor == plain.editor.map(person => name(person.name))
+    }
+  }
 }
