@@ -48,6 +48,14 @@ pub type Desk {
       }
     }
   }
+  // A story never loses a subject, which would let a barred editor have it.
+  claim every method {
+    every id: Id<Story> {
+      if (old @stories).get(id) is some(was) and @stories.get(id) is some(now) {
+        every subject in was.subjects { now.subjects.has(subject) }
+      }
+    }
+  }
   // A conflict is never forgotten.
   claim every method {
     every conflict in old @conflicts { @conflicts.has(conflict) }
@@ -107,6 +115,8 @@ pub fn Desk.remove_editor(edit self, editor: Id<Editor>) -> List<Id<Story>> {
 
 // Takes the editor off their stories on this subject, and returns those. Each keeps its state.
 pub fn Desk.declare(edit self, conflict: Conflict) -> List<Id<Story>> {
+  claim @conflicts.has(conflict)
+
   freed = @stories.ids().filter(id => {
     @editor_of(id) is some(editor)
       and @editors.at(editor).name == conflict.editor
@@ -207,12 +217,16 @@ pub fn Desk.set_deadline(edit self, id: Id<Story>, deadline: Moment) {
 }
 
 pub fn Desk.set_embargo(edit self, id: Id<Story>, embargo: Moment?) {
+  claim if succeeds { @stories.at(id).embargo == embargo }
+
   @stories.at(id).set_embargo(embargo)
 }
 
 // If the story's editor has a conflict with the subject, takes them off it and returns the
 // conflict.
 pub fn Desk.add_subject(edit self, id: Id<Story>, subject: Name) -> Conflict? {
+  claim if succeeds { @stories.at(id).subjects.has(subject) }
+
   @stories.at(id).add_subject(subject)
   editor = try @assignments.owner_of(id)
   conflict = Conflict { editor: @editors.at(editor).name, subject }

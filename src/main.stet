@@ -21,6 +21,9 @@ claim before desk.Desk.release(_, _, now) inside session.Session.step {
   last dialog.Dialog.confirm returned true and last Clock.now returned now
 }
 
+// One yes releases one story.
+claim before desk.Desk.release(_, _, _) inside session.Session.step { not desk.Desk.release called }
+
 // A reply is only shown once its change has been saved. If a save fails, the program stops, so that
 // the slot never works on a desk that the next run wouldn't have.
 fn run(folder: Path) {
