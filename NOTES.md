@@ -4,8 +4,13 @@
 - **What if a conflict turns up on a story that an editor already has?** The spec only bars
   assigning. Here the editor is taken off the story at once. It keeps its state, and can't move
   forward until it has another editor.
+- **When are two subjects the same?** Here only if they have the same words, whatever the case,
+  spacing and punctuation. A conflict with `school-board` doesn't bar a story that's tagged
+  `schools` or `county-school-board`, so the desk has to agree on its subjects. Tab completes them.
 - **Can a conflict be withdrawn?** The spec doesn't say, so no command does it. A conflict also
   outlasts an editor's leaving the desk, and bars them when they join again.
+- **Can an embargo be changed?** Here it can until the release, since sources move them. Shortening or
+  lifting one that's in force has to be confirmed.
 - **Can a released story be sent back?** Here it can't, since it has left the desk.
 
 ## Rules that must always hold
@@ -15,3 +20,21 @@
 4. A story only moves forward, one state at a time. A send-back returns it exactly one.
 5. No story is released unless the slot has confirmed it.
 6. The menu of what to edit next has every story that needs an editor, earliest deadline first.
+
+## Other rules
+- An embargo with no date is the next time that the clock shows it, so it never starts out lifted. A
+  deadline with no date may be up to six hours in the past. The hour needs two digits.
+- Where the clocks change, an embargo takes the later reading of a time, and a deadline the earlier.
+- An embargoed story can be edited and given its headline. Only its release waits.
+- A story needs a source, a subject, a deadline, and an embargo or the word `none`.
+- A story keeps its editor until it's released, sent back to filed or reassigned. If the editor
+  leaves, it keeps its state and returns to the `next` menu.
+- A story that's sent back from ready needs its headline typed again.
+- Stories with the same deadline are in slug order. Editors are offered least busy first.
+- A whole slug or name wins over a part of a longer one. A part that fits several brings up a menu.
+- A slug stays taken until its story is spiked, or is released and then cleared.
+- A terminal asks again after a bad answer. With plain lines the command is given up, and the next
+  line is read as a command. A refusal is a reply like any other, and doesn't change the exit code.
+- History lasts for one run.
+- Only one run at a time can have a desk open. A damaged file or a failed save stops the program with
+  exit code 1, and a damaged file is left as it is.
