@@ -67,6 +67,15 @@ spec fn is_impartial(editor: Editor, story: Story, conflicts: [Conflict]) -> Boo
   }
 }
 
+// Every story but this one is as it was, and has the editor that it had.
+spec fn leaves_others(was: Desk, now: Desk, id: Id<Story>) -> Bool {
+  every other: Id<Story> {
+    other == id
+      or (now.stories.get(other) == was.stories.get(other)
+        and now.assignments.owner_of(other) == was.assignments.owner_of(other))
+  }
+}
+
 // Why the desk refuses a change.
 pub type Refusal = slug_taken(Name) | already_joined(Name) | barred(Conflict) | no_editor
 
@@ -145,6 +154,7 @@ pub fn Desk.assign(edit self, id: Id<Story>, editor: Id<Editor>) {
     == ((old @stories).at(id).state is not :released
       and is_impartial((old @editors).at(editor), (old @stories).at(id), old @conflicts))
   claim if succeeds { @editor_of(id) == editor } else { identical(self, old self) }
+  claim leaves_others(old self, self, id)
 
   @stories.at(id).check_unreleased()
   if @conflict_between(editor, id) is some(conflict) { fail Refusal.barred(conflict) }
@@ -160,11 +170,30 @@ pub fn Desk.check_step(self, id: Id<Story>, from: State) {
 }
 
 pub fn Desk.finish_editing(edit self, id: Id<Story>) {
+  require @stories.has(id)
+
+  claim succeeds
+    == ((old @stories).at(id).state is :editing and (old self).editor_of(id) is not none)
+  claim if succeeds { @stories.at(id).state is :headline } else { identical(self, old self) }
+  claim leaves_others(old self, self, id)
+
   @check_step(id, :editing)
   @stories.at(id).finish_editing()
 }
 
 pub fn Desk.write_headline(edit self, id: Id<Story>, headline: Str) {
+  require @stories.has(id)
+
+  claim succeeds
+    == ((old @stories).at(id).state is :headline and (old self).editor_of(id) is not none)
+  claim if succeeds {
+    @stories.at(id).state is :ready and @stories.at(id).headline == headline
+  } else {
+    identical(self, old self)
+  }
+
+  claim leaves_others(old self, self, id)
+
   @check_step(id, :headline)
   @stories.at(id).write_headline(headline)
 }
@@ -185,6 +214,7 @@ pub fn Desk.release(edit self, id: Id<Story>, now: Moment) {
       and (old self).editor_of(id) is not none
       and if was.embargo is some(lifts) { lifts <= now } else { true })
   claim if succeeds { @stories.at(id).released_at == now } else { identical(self, old self) }
+  claim leaves_others(old self, self, id)
 
   @check_release(id, now)
   @stories.at(id).release(now)
@@ -204,20 +234,28 @@ pub fn Desk.send_back(edit self, id: Id<Story>, note: Str) {
     identical(self, old self)
   }
 
-  claim every other: Id<Story> {
-    other == id or @stories.get(other) == (old @stories).get(other)
-  }
+  claim leaves_others(old self, self, id)
 
   @stories.at(id).send_back(note)
   if @stories.at(id).state is :filed { _ = @assignments.remove_member(id) }
 }
 
 pub fn Desk.set_deadline(edit self, id: Id<Story>, deadline: Moment) {
+  require @stories.has(id)
+
+  claim succeeds == ((old @stories).at(id).state is not :released)
+  claim if succeeds { @stories.at(id).deadline == deadline } else { identical(self, old self) }
+  claim leaves_others(old self, self, id)
+
   @stories.at(id).set_deadline(deadline)
 }
 
 pub fn Desk.set_embargo(edit self, id: Id<Story>, embargo: Moment?) {
-  claim if succeeds { @stories.at(id).embargo == embargo }
+  require @stories.has(id)
+
+  claim succeeds == ((old @stories).at(id).state is not :released)
+  claim if succeeds { @stories.at(id).embargo == embargo } else { identical(self, old self) }
+  claim leaves_others(old self, self, id)
 
   @stories.at(id).set_embargo(embargo)
 }
@@ -225,7 +263,11 @@ pub fn Desk.set_embargo(edit self, id: Id<Story>, embargo: Moment?) {
 // If the story's editor has a conflict with the subject, takes them off it and returns the
 // conflict.
 pub fn Desk.add_subject(edit self, id: Id<Story>, subject: Name) -> Conflict? {
-  claim if succeeds { @stories.at(id).subjects.has(subject) }
+  require @stories.has(id)
+
+  claim succeeds == ((old @stories).at(id).state is not :released)
+  claim if succeeds { @stories.at(id).subjects.has(subject) } else { identical(self, old self) }
+  claim leaves_others(old self, self, id)
 
   @stories.at(id).add_subject(subject)
   editor = try @assignments.owner_of(id)
