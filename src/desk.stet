@@ -24,6 +24,33 @@ pub type Desk {
       is_impartial(@editors.at(editor), @stories.at(id), @conflicts)
     }
   }
+  // A slug names one story, so the slot can tell which one a question is about.
+  claim every a: Id<Story> {
+    every b: Id<Story> {
+      if @stories.has(a) and @stories.has(b) and a != b {
+        @stories.at(a).slug != @stories.at(b).slug
+      }
+    }
+  }
+  // A name is one editor's, since conflicts and saved assignments go by name.
+  claim every a: Id<Editor> {
+    every b: Id<Editor> {
+      if @editors.has(a) and @editors.has(b) and a != b {
+        @editors.at(a).name != @editors.at(b).name
+      }
+    }
+  }
+  // No other change loses a story, or makes one up.
+  claim every method except [remove_story] {
+    every id: Id<Story> {
+      if (old @stories).has(id) { @stories.has(id) }
+    }
+  }
+  claim every method except [add_story] {
+    every id: Id<Story> {
+      if @stories.has(id) { (old @stories).has(id) }
+    }
+  }
   // Only `release` releases a story.
   claim every method except [release] {
     every id: Id<Story> {
@@ -106,6 +133,16 @@ pub fn Desk.conflict_between(self, editor: Id<Editor>, id: Id<Story>) -> Conflic
 }
 
 pub fn Desk.add_story(edit self, take story: Story) -> Id<Story> {
+  claim succeeds == (old @stories).values.all(other => other.slug != (old story).slug)
+  claim if succeeds {
+    not (old @stories).has(result)
+      and @stories.get(result) == old story
+      and @editor_of(result) is none
+      and leaves_others(old self, self, result)
+  } else {
+    identical(self, old self)
+  }
+
   if @find_story(story.slug) is not none { fail Refusal.slug_taken(story.slug) }
   @stories.add(story)
 }
@@ -117,6 +154,13 @@ pub fn Desk.add_editor(edit self, name: Name) -> Id<Editor> {
 
 // Returns the stories that the editor had. Each keeps its state, and needs another editor.
 pub fn Desk.remove_editor(edit self, editor: Id<Editor>) -> List<Id<Story>> {
+  claim not @editors.has(editor)
+  claim identical(@stories, old @stories)
+  claim every id: Id<Story> {
+    @editor_of(id)
+      == if (old self).editor_of(id) == editor { none } else { (old self).editor_of(id) }
+  }
+
   freed = @assignments.remove_owner(editor)
   _ = @editors.remove(editor)
   freed
@@ -125,6 +169,15 @@ pub fn Desk.remove_editor(edit self, editor: Id<Editor>) -> List<Id<Story>> {
 // Takes the editor off their stories on this subject, and returns those. Each keeps its state.
 pub fn Desk.declare(edit self, conflict: Conflict) -> List<Id<Story>> {
   claim @conflicts.has(conflict)
+  claim identical(@stories, old @stories)
+
+  // Nobody loses a story that they may still have.
+  claim every id: Id<Story> {
+    if (old self).editor_of(id) is some(editor)
+        and is_impartial(@editors.at(editor), @stories.at(id), @conflicts) {
+      @editor_of(id) == editor
+    }
+  }
 
   freed = @stories.ids().filter(id => {
     @editor_of(id) is some(editor)
@@ -278,6 +331,9 @@ pub fn Desk.add_subject(edit self, id: Id<Story>, subject: Name) -> Conflict? {
 }
 
 pub fn Desk.remove_story(edit self, id: Id<Story>) {
+  claim not @stories.has(id)
+  claim leaves_others(old self, self, id)
+
   _ = @assignments.remove_member(id)
   _ = @stories.remove(id)
 }

@@ -36,6 +36,8 @@ pub fn Story.new(
   deadline: Moment,
   embargo: Moment?,
 ) -> Story {
+  claim result.state is :filed and result.embargo == embargo and result.subjects == subjects
+
   Story { slug, source, subjects: copy subjects, deadline, embargo }
 }
 
