@@ -8,6 +8,7 @@ import ./desk
 import ./dialog
 import ./session { Session }
 import ./storage
+import ./views
 
 // Runs a copy desk's story queue. Type help at its prompt for the commands.
 data Options {
@@ -19,6 +20,27 @@ Options is cli.Cli { folder as "FOLDER" }
 // A story is only released after a yes to the same command's question, and by the clock's time.
 claim before desk.Desk.release(_, _, now) inside session.Session.step {
   last dialog.Dialog.confirm returned true and last Clock.now returned now
+}
+
+// The yes is to a question that names that story.
+claim before desk.Desk.release(current, id, _) inside session.Session.step {
+  last dialog.Dialog.confirm(_, question) returned true
+    and question == "Release {current.stories.at(id).slug}?"
+}
+
+// That story's card, as it now stands, is the last thing that's shown before the question. It takes
+// two claims: the card is made before the yes, and a card is always shown just before a question.
+claim before desk.Desk.release(current, id, _) inside session.Session.step {
+  last views.story_card(shown_desk, shown, _) returned _
+    and identical(shown_desk, current)
+    and shown == id
+    and after views.story_card(_, _, _) returned _ { dialog.Dialog.confirm returned true }
+}
+
+claim before dialog.Dialog.confirm(_, _) inside session.Session.step {
+  every views.story_card(_, _, _) returned card {
+    last dialog.say(said) returned _ and said == card
+  }
 }
 
 // One yes releases one story.
