@@ -46,6 +46,14 @@ claim before dialog.Dialog.confirm(_, _) inside session.Session.step {
 // One yes releases one story.
 claim before desk.Desk.release(_, _, _) inside session.Session.step { not desk.Desk.release called }
 
+// An embargo is only set to what the slot typed.
+claim before desk.Desk.set_embargo(_, _, embargo) inside session.Session.step {
+  last session.Session.ask_embargo returned embargo
+}
+
+// That function's own claim says that cutting short an embargo takes a yes.
+claim never uses desk.Desk.set_embargo except [session.Session.change_embargo]
+
 // A reply is only shown once its change has been saved. If a save fails, the program stops, so that
 // the slot never works on a desk that the next run wouldn't have.
 fn run(folder: Path) {

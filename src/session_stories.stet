@@ -23,6 +23,10 @@ fn Session.change_deadline(edit self, id: Id<Story>) -> Text {
 
 // Shortening an embargo that's in force is the one way around it, so that takes a yes.
 fn Session.change_embargo(edit self, id: Id<Story>) -> Text {
+  claim before desk.Desk.set_embargo(current, changed, embargo) {
+    may_set_embargo(current.stories.at(changed), embargo)
+  }
+
   slug = @begin_change(id)
   embargo = @ask_embargo()
   clock = clock_in(@zone)
@@ -35,6 +39,22 @@ fn Session.change_embargo(edit self, id: Id<Story>) -> Text {
   match embargo {
     some(lifts) => "{slug} has an embargo until {clock.show(lifts)}."
     none => "{slug} has no embargo."
+  }
+}
+
+// The new embargo holds the story for as long as the old one would have, or else the slot has said
+// yes to a question that names the story.
+spec fn may_set_embargo(story: Story, embargo: Moment?) -> Bool {
+  (last Clock.now returned now and holds_as_long(story.embargo, embargo, now))
+    or (last dialog.Dialog.confirm(_, question) returned true
+      and question.starts_with("{story.slug} is under embargo until "))
+}
+
+spec fn holds_as_long(was: Moment?, new: Moment?, now: Moment) -> Bool {
+  every moment: Moment {
+    if now <= moment and was is some(lifts) and moment < lifts {
+      new is some(until) and moment < until
+    }
   }
 }
 
