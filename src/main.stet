@@ -4,6 +4,7 @@ import error
 import io
 import system
 import zone
+import ./commands
 import ./desk
 import ./dialog
 import ./session { Session }
@@ -53,6 +54,20 @@ claim before desk.Desk.set_embargo(_, _, embargo) inside session.Session.step {
 
 // That function's own claim says that cutting short an embargo takes a yes.
 claim never uses desk.Desk.set_embargo except [session.Session.change_embargo]
+
+// Only these commands add a story, take one off the desk or move one back, and each has its own
+// claims. Loading the saved desk adds stories too.
+claim never uses desk.Desk.add_story except [session.Session.file, storage.open]
+
+claim never uses desk.Desk.remove_story except [
+  session.Session.spike,
+  session.Session.clear_released,
+]
+
+// A story only goes back when the slot has typed `back`.
+claim before desk.Desk.send_back(_, _, _) inside session.Session.step {
+  last commands.parse returned (:back, _) and not desk.Desk.send_back called
+}
 
 // A reply is only shown once its change has been saved. If a save fails, the program stops, so that
 // the slot never works on a desk that the next run wouldn't have.

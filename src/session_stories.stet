@@ -4,6 +4,21 @@ part of session
 const time_hint = "Give a time as 06:00 or 23:30, or with its date as 2027-01-08 06:00."
 
 fn Session.file(edit self, operand: Str) -> Text {
+  // A story starts as filed, with the answers that were given.
+  claim before desk.Desk.add_story(_, story) {
+    story.state is :filed
+      and last Session.name_from returned slug
+      and slug == story.slug
+      and last Session.ask_subjects returned subjects
+      and subjects == story.subjects
+      and last Session.ask_deadline returned deadline
+      and deadline == story.deadline
+      and last Session.ask_embargo returned embargo
+      and embargo == story.embargo
+  }
+
+  claim if succeeds { desk.Desk.add_story returned _ }
+
   slug = @name_from(operand, "Slug:")
   if @desk.find_story(slug) is not none { fail desk.Refusal.slug_taken(slug) }
   source = @ask_text("From (reporter or wire):")
@@ -75,6 +90,11 @@ fn Session.add_subjects(edit self, id: Id<Story>) -> Text {
 }
 
 fn Session.spike(edit self, id: Id<Story>) -> Text {
+  claim before desk.Desk.remove_story(current, removed) {
+    last dialog.Dialog.confirm(_, question) returned true
+      and question == "Spike {current.stories.at(removed).slug}?"
+  }
+
   slug = @begin_change(id)
   if not @dialog.confirm("Spike {slug}?") { return "{slug} stays." }
   @desk.remove_story(id)
@@ -82,6 +102,15 @@ fn Session.spike(edit self, id: Id<Story>) -> Text {
 }
 
 fn Session.clear_released(edit self) -> Text {
+  claim before desk.Desk.remove_story(_, _) { last dialog.Dialog.confirm returned true }
+
+  // It clears no story that's still to go out.
+  claim every id: Id<Story> {
+    if (old @desk).stories.get(id) is some(story) and story.state is not :released {
+      @desk.stories.get(id) == story
+    }
+  }
+
   released = @desk.stories.ids().filter(id => @desk.stories.at(id).state is :released)
   if released.is_empty() { return "There are no released stories to clear." }
   count = released.size.with_noun("released story", "released stories")
