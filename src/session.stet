@@ -13,6 +13,30 @@ import ./views
 part session_editors, session_stories, session_moves
 
 pub type Session { pub readonly desk: Desk, zone: Zone, dialog: Dialog, is_closed: Bool = false }
+  // The desk's own claims wouldn't notice a command that swapped it for another, such as an earlier
+  // copy. So these compare the desk before a command with the desk after it.
+  claim every method {
+    every conflict in (old @desk).conflicts { @desk.conflicts.has(conflict) }
+  }
+  claim every method {
+    every id: Id<Story> {
+      match ((old @desk).stories.get(id), @desk.stories.get(id)) {
+        (some(was), some(now)) => is_accounted_for(was, now)
+        (some(_), none) => desk.Desk.remove_story called
+        (none, some(_)) => desk.Desk.add_story called
+        (none, none) => true
+      }
+    }
+  }
+
+// Each difference comes from a call that main.stet has rules for.
+spec fn is_accounted_for(was: Story, now: Story) -> Bool {
+  moved = Int(now.state) - Int(was.state)
+  (moved == 0 or moved == 1 or (moved == -1 and desk.Desk.send_back called))
+    and (now.embargo == was.embargo or desk.Desk.set_embargo called)
+    and (now.released_at == was.released_at or desk.Desk.release called)
+    and every subject in was.subjects { now.subjects.has(subject) }
+}
 
 pub fn Session.new(take desk: Desk, take zone: Zone) -> Session {
   Session { desk, zone, dialog: Dialog() }

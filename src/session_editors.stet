@@ -16,6 +16,13 @@ fn Session.leave(edit self, editor: Id<Editor>) -> Text {
 }
 
 fn Session.declare_conflicts(edit self, editor: Id<Editor>) -> Text {
+  // Each subject that's given is declared for this editor.
+  claim if succeeds {
+    last Session.ask_subjects returned given and every subject in given {
+      @desk.conflicts.has(Conflict { editor: (old @desk).editors.at(editor).name, subject })
+    }
+  }
+
   name = @desk.editors.at(editor).name
   subjects = @ask_subjects()
   freed = subjects.flat_map(subject => @desk.declare(Conflict { editor: name, subject }))

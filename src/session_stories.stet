@@ -78,6 +78,12 @@ fn is_sooner(embargo: Moment?, than: Moment) -> Bool {
 }
 
 fn Session.add_subjects(edit self, id: Id<Story>) -> Text {
+  // The story gets each subject that's given.
+  claim if succeeds {
+    last Session.ask_subjects returned given
+      and every subject in given { @desk.stories.at(id).subjects.has(subject) }
+  }
+
   slug = @begin_change(id)
   var lost_editor = ""
   for subject in @ask_subjects() {
