@@ -62,6 +62,13 @@ pub fn Dialog.pick(edit self, question: Str, rows: [List<Text>]) -> Size {
 
 // Only y or yes is a yes, and a blank is a no.
 pub fn Dialog.confirm(edit self, question: Str) -> Bool {
+  // A yes is what the slot answered to this question, and is never the default.
+  claim if succeeds and result {
+    last prompt.confirm(question, false) returned true
+      or (last Dialog.read_answer(_, "{question} [y/N]") returned typed
+        and unicode.trim(typed).lower_ascii() is "y" | "yes")
+  }
+
   if not @has_terminal {
     return @ask("{question} [y/N]", "Answer yes or no.", parse_yes_or_no)
   }
