@@ -72,6 +72,14 @@ claim before desk.Desk.send_back(_, _, _) inside session.Session.step {
 // A reply is only shown once its change has been saved. If a save fails, the program stops, so that
 // the slot never works on a desk that the next run wouldn't have.
 fn run(folder: Path) {
+  claim before storage.Storage.save(_, saving) {
+    last session.Session.step(stepped) returned _ and identical(saving, stepped.desk)
+  }
+
+  claim before dialog.say(_) {
+    after session.Session.step returned some(_) { storage.Storage.save returned _ }
+  }
+
   local_zone = zone.local(system.time_zone())
   var (saved, opened) = storage.open(folder)
   var session = Session(opened, local_zone)

@@ -34,6 +34,12 @@ pub fn open(folder: Path) -> (Storage, Desk) {
 }
 
 pub fn Storage.save(edit self, desk: Desk) {
+  // It only skips a desk that the file already has.
+  claim if succeeds {
+    @saved == encode(desk)
+      and (@saved == old @saved or last io.save(_, written) returned _ and written == @saved.bytes)
+  }
+
   contents = encode(desk)
   if contents == @saved { return }
   io.save(@file, contents)
