@@ -1,10 +1,11 @@
 // These tests run the real main on a simulated machine.
 import extra/tui
 import server/scenarios {
-  CommandResult, HostProcess, becomes_true, check_all_or_nothing, move_clock, read_file,
+  CommandResult, HostProcess, becomes_true, check_all_or_nothing, move_clock, power_loss, read_file,
   run_command, set_disk_fault, start_command, write_file,
 }
 import ./commands
+import ./night_model { Ending, Model, Step }
 
 // In this zone, the machine starts at 18:00 on Monday 1 March 2027.
 fn with_desk(scene: fn()) {
@@ -497,4 +498,83 @@ test "a damaged file is reported and left alone" with scenarios {
     expect result.exit_code == 1 and result.stderr.starts_with("copydesk: desk.json is damaged")
     expect read_file("data/desk.json") == `{"editors": [`
   })
+}
+
+// Types the lines, and returns all that they print, with one space between words. An unknown
+// command marks the end, so this fails if the program asks more questions than the lines answer.
+fn replies_to(app: HostProcess, typed: [Text]) -> List<Text> {
+  seen = app.stdout().size
+  end = "There's no command \"end\". Type help for the list."
+  exchange(app, typed.map(line => "{line}\n").join("") + "end\n", end)
+  app.stdout()[seen..].trim_suffix("{end}\n").lines().map(line => line.words().list().join(" "))
+}
+
+// Types each step into the real program, and then compares all that it shows with the model.
+fn expect_night(steps: [Step]) {
+  with_desk(() => {
+    var model = Model(), app = start_command("")
+    move_clock(1h * (model.now - 18))
+    for step in steps {
+      if step is :set_clock(hour) { move_clock(1h * (hour - model.now)) }
+      if step is :restart(ending) {
+        match ending {
+          :quit => app.type_text("quit\n")
+          :killed => app.signal(:kill)
+          :power_cut => power_loss()
+        }
+
+        expect app.wait_for_exit(1s) is not none
+        app = start_command("")
+      }
+
+      // An answer to a question that wasn't asked would be read as a command.
+      replies = replies_to(app, model.take_step(step))
+      expect not replies.any(line => line.starts_with("There's no command"))
+      expect replies_to(app, model.survey()) == model.report()
+    }
+  })
+}
+
+// It has every kind of step, and ends with a story in each of the last three states.
+const full_night: List<Step> = [
+  :join(:joanna),
+  :join(:ann),
+  :file(:storm, :schools, 24, :no_embargo),
+  :file(:budget_cuts, :steel, 23, :undated(24)),
+  :file(:budget, :steel, 23, :dated(25)),
+  :next(:ann),
+  :assign(:storm, :joanna),
+  :edited(:budget),
+  :edited(:storm),
+  :headline(:storm, :quoted),
+  :headline(:budget, :plain),
+  :back(:budget, :quoted),
+  :headline(:budget, :quoted),
+  :conflict(:ann, :schools, :schools),
+  :next(:ann),
+  :edited(:budget_cuts),
+  :release(:storm, false),
+  :release(:storm, true),
+  :deadline(:budget, 25),
+  :tag(:budget_cuts, :steel, :schools),
+  :embargo(:budget, :undated(23), false),
+  :embargo(:budget, :undated(23), true),
+  :release(:budget, true),
+  :set_clock(23),
+  :restart(:power_cut),
+  :clear(false),
+  :spike(:budget_cuts, false),
+  :leave(:joanna),
+]
+
+test "a full night is all there after a restart, however the run ended" with scenarios {
+  expect_night(full_night + [:restart(each(Ending.all)), :release(:budget, true), :clear(true)])
+}
+
+type Opening = Size where it <= full_night.size
+
+// Random steps seldom get a story to its release, so some of the full night is taken first.
+test "a typed night agrees with a plain model" (opening: Opening, steps: List<Step>)
+    with scenarios {
+  expect_night(full_night[..opening] + steps + [:restart(:power_cut)])
 }

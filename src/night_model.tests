@@ -1,0 +1,306 @@
+// A plain model of a night as the slot sees it, written from SPEC.md and NOTES.md. It uses none of
+// the program's code. Few values make the steps collide often.
+
+// The names are in alphabetical order, and one of each kind is a part of another.
+pub table Slug | shown: Str {
+  budget       | "budget"
+  budget_cuts  | "budget-cuts"
+  storm        | "storm"
+}
+
+pub type Person = ann | joanna
+
+// A subject is spelled one way on a story, and another way in a conflict.
+pub table Topic | shown: Str     | tagged: Str    | declared: Str {
+  schools       | "school-board" | "School Board" | "school_board"
+  steel         | "us-steel"     | "U.S. Steel"   | "us steel"
+}
+
+pub table Words | typed: Str {
+  plain         | "Taxes rise"
+  quoted        | "\"No\" to caf\u{e9} \\ bar"
+}
+
+// Hours count from the start of Monday, so these run past midnight.
+pub type Hour = Int where 22 <= it <= 25
+pub type Embargo = no_embargo | dated(Hour) | undated(Hour)
+pub type Ending = quit | killed | power_cut
+
+pub type Step =
+  | file(Slug, Topic, due: Hour, Embargo)
+  | assign(Slug, Person)
+  | next(Person)
+  | edited(Slug)
+  | headline(Slug, Words)
+  | release(Slug, is_yes: Bool)
+  | back(Slug, Words)
+  | deadline(Slug, Hour)
+  | embargo(Slug, Embargo, is_yes: Bool)
+  | tag(Slug, Topic, Topic)
+  | spike(Slug, is_yes: Bool)
+  | clear(is_yes: Bool)
+  | join(Person)
+  | leave(Person)
+  | conflict(Person, Topic, Topic)
+  | set_clock(Hour)
+  | restart(Ending)
+
+type Place = filed | editing | headline | ready | released
+
+data PlainStory {
+  topics: List<Topic>,
+  due: Int,
+  embargo: Int?,
+  place: Place = :filed,
+  editor: Person? = none,
+  headline: Words? = none,
+  notes: List<(Place, Words)> = [],
+  released: Int? = none,
+}
+
+pub type Model {
+  pub readonly now: Hour = 22,
+  stories: Map<Slug, PlainStory> = Map(),
+  people: Set<Person> = Set(),
+  conflicts: List<(Person, Topic)> = [],
+}
+
+pub fn Model.new() -> Model { Model {} }
+
+// Takes the step, and returns the lines that the slot types for it: the command, and an answer to
+// each question that it should be asked. A command that's refused asks nothing.
+pub fn Model.take_step(edit self, step: Step) -> List<Text> {
+  typed = @run(step)
+  for slug in Slug.all {
+    edit story = @stories.get(slug) else continue
+    person = story.editor else continue
+    is_barred = story.topics.any(topic => @conflicts.has((person, topic)))
+    if is_barred or not @people.has(person) or story.place is :filed | :released {
+      story.editor = none
+    }
+  }
+
+  typed
+}
+
+fn Model.run(edit self, step: Step) -> List<Text> {
+  match step {
+    :file(slug, topic, due, embargo) => {
+      if @stories.has(slug) { return ["file {slug.shown}"] }
+      @stories[slug] = PlainStory { topics: [topic], due, embargo: lifts_at(embargo, @now) }
+      ["file {slug.shown}", "AP", "{topic.tagged}", time_of(due), answer_for(embargo)]
+    }
+    :assign(slug, _) => @run_on_story("assign", slug, step)
+    :edited(slug) => @run_on_story("edited", slug, step)
+    :headline(slug, _) => @run_on_story("headline", slug, step)
+    :release(slug, _) => @run_on_story("release", slug, step)
+    :back(slug, _) => @run_on_story("back", slug, step)
+    :deadline(slug, _) => @run_on_story("deadline", slug, step)
+    :embargo(slug, _, _) => @run_on_story("embargo", slug, step)
+    :tag(slug, _, _) => @run_on_story("tag", slug, step)
+    :spike(slug, _) => @run_on_story("spike", slug, step)
+    :next(person) => {
+      first = @waiting().first() else return ["next"]
+      ["next", "1"] + @answer(first, :assign(first, person))
+    }
+    :clear(is_yes) => {
+      if not @stories.any((_, story) => story.place is :released) { return ["clear"] }
+      if is_yes { @stories.retain((_, story) => story.place is not :released) }
+      ["clear", yes_or_no(is_yes)]
+    }
+    :join(person) => {
+      @people.add(person)
+      ["join {person.name}"]
+    }
+    :leave(typed) => {
+      if @find_person(typed) is some(person) { @people.retain(other => other != person) }
+      ["leave {typed.name}"]
+    }
+    :conflict(typed, first, second) => {
+      person = @find_person(typed) else return ["conflict {typed.name}"]
+      for topic in [first, second] { @conflicts.push_unique((person, topic)) }
+      ["conflict {typed.name}", "{first.declared}; {second.declared}"]
+    }
+    :set_clock(hour) => {
+      @now = hour
+      []
+    }
+    :restart(_) => []
+  }
+}
+
+// A whole slug or name wins over a part of a longer one.
+fn Model.run_on_story(edit self, command: Str, typed: Slug, step: Step) -> List<Text> {
+  slug = if typed is :budget and not @stories.has(typed) { Slug.budget_cuts } else { typed }
+  ["{command} {typed.shown}"] + @answer(slug, step)
+}
+
+fn Model.find_person(self, typed: Person) -> Person? {
+  if @people.has(typed) { typed } else if @people.has(:joanna) { :joanna } else { none }
+}
+
+fn Model.answer(edit self, slug: Slug, step: Step) -> List<Text> {
+  edit story = @stories.get(slug) else return []
+  if story.place is :released { return [] }
+  held_until = story.held_until(@now)
+  match step {
+    :assign(_, person) => {
+      offered = @people.filter(one => not story.topics.any(topic => @conflicts.has((one, topic))))
+      if offered.is_empty() { return [] }
+      if offered.has(person) {
+        story.editor = person
+        if story.place is :filed { story.place = :editing }
+      }
+
+      ["{person.name}"]
+    }
+    :edited(_) if story.place is :editing and story.editor is not none => {
+      story.place = :headline
+      []
+    }
+    :headline(_, words) if story.place is :headline and story.editor is not none => {
+      story.place = :ready
+      story.headline = words
+      ["{words.typed}"]
+    }
+    :release(_, is_yes) if story.place is :ready and story.editor is not none => {
+      if held_until is not none { return [] }
+      if is_yes {
+        story.place = :released
+        story.released = @now
+      }
+
+      [yes_or_no(is_yes)]
+    }
+    :back(_, words) if story.place is not :filed => {
+      story.place = Place.all[Int(story.place) - 1]
+      story.notes.push((story.place, words))
+      ["{words.typed}"]
+    }
+    :deadline(_, due) => {
+      story.due = due
+      [time_of(due)]
+    }
+    :embargo(_, embargo, is_yes) => {
+      lifts = lifts_at(embargo, @now)
+      is_cut_short = (lifts else 0) < (held_until else 0)
+      if is_yes or not is_cut_short { story.embargo = lifts }
+      if is_cut_short { [answer_for(embargo), yes_or_no(is_yes)] } else { [answer_for(embargo)] }
+    }
+    :tag(_, first, second) => {
+      for topic in [first, second] { story.topics.push_unique(topic) }
+      ["{first.tagged}, {second.tagged}"]
+    }
+    :spike(_, is_yes) => {
+      if is_yes { _ = @stories.swap_remove(slug) }
+      [yes_or_no(is_yes)]
+    }
+    else => []
+  }
+}
+
+fn PlainStory.held_until(self, now: Hour) -> Int? {
+  if @embargo is some(lifts) and now < lifts { lifts } else { none }
+}
+
+fn lifts_at(embargo: Embargo, now: Hour) -> Int? {
+  match embargo {
+    :no_embargo => none
+    :dated(hour) => hour
+    :undated(hour) => if hour > now { hour } else { hour + 24 }
+  }
+}
+
+fn answer_for(embargo: Embargo) -> Text {
+  match embargo {
+    :no_embargo => "none"
+    :dated(hour) => "2027-03-0{1 + hour / 24} {time_of(hour)}"
+    :undated(hour) => time_of(hour)
+  }
+}
+
+fn time_of(hour: Int) -> Text { "{(hour % 24).zero_pad(2)}:00" }
+
+fn yes_or_no(is_yes: Bool) -> Text {
+  if is_yes { "y" } else { "n" }
+}
+
+// Returns commands that change nothing, and that between them show all that the desk knows.
+pub fn Model.survey(self) -> List<Text> {
+  @by_deadline().map(((slug, _)) => "find {slug.shown}") + ["list", "editors", "next", ""]
+}
+
+// Returns the lines that the survey should print, with one space between words.
+pub fn Model.report(self) -> List<Text> {
+  @by_deadline().flat_map(((slug, story)) => card(slug, story))
+    + @story_list()
+    + @editor_list()
+    + @menu()
+}
+
+fn Model.by_deadline(self) -> List<(Slug, PlainStory)> {
+  @stories.map((slug, story) => (slug, story)).sorted_by(((slug, story)) => (story.due, Int(slug)))
+}
+
+fn Model.waiting(self) -> List<Slug> {
+  @by_deadline().filter(((_, story)) => story.is_waiting()).map(((slug, _)) => slug)
+}
+
+fn PlainStory.is_waiting(self) -> Bool { @editor is none and @place is not :released }
+
+fn card(slug: Slug, story: PlainStory) -> List<Text> {
+  var shown: List<Text> = [
+    "Slug {slug.shown}",
+    "From AP",
+    "Subjects {listed(story.topics.map(topic => "{topic.shown}"))}",
+    "Deadline {day_and_time(story.due)}",
+    "Embargo {story.embargo.map(hour => day_and_time(hour)) else "none"}",
+    "State {story.place.name}",
+    "Editor {story.editor?.name else "-"}",
+  ]
+  if story.headline is some(words) { shown.push("Headline {words.typed}") }
+  for (_, words) in story.notes { shown.push("Note {words.typed}") }
+  if story.released is some(hour) { shown.push("Released {day_and_time(hour)}") }
+  shown
+}
+
+fn Model.story_list(self) -> List<Text> {
+  if @stories.is_empty() { return ["No stories are on the desk."] }
+  ranked = @by_deadline().sorted_by(((_, story)) => story.place is :released)
+  ["SLUG DUE STATE EDITOR WATCH"] + ranked.map(((slug, story)) => @row(slug, story))
+}
+
+fn Model.row(self, slug: Slug, story: PlainStory) -> Text {
+  row = "{slug.shown} {day_and_time(story.due)} {story.place.name} {story.editor?.name else "-"}"
+  var watch = List<Text>()
+  if story.due <= @now { watch.push("late") }  // The clock is always just past the hour.
+  if story.held_until(@now) is some(lifts) { watch.push("embargo {day_and_time(lifts)}") }
+  if story.notes.last() is some((place, _)) and place == story.place { watch.push("sent back") }
+  if story.place is :released or watch.is_empty() { row } else { "{row} {listed(watch)}" }
+}
+
+fn Model.editor_list(self) -> List<Text> {
+  if @people.is_empty() { return ["No editors are on the desk."] }
+  ["EDITOR STORIES CONFLICTS"] + Person.all.filter(one => @people.has(one)).map(person => {
+    slugs = Slug.all.filter(slug => @stories.get(slug)?.editor == person)
+    topics = @conflicts.filter(((one, _)) => one == person).map(((_, topic)) => "{topic.shown}")
+    "{person.name} {listed(slugs.map(slug => "{slug.shown}"))} {listed(topics)}"
+  })
+}
+
+// The survey leaves the menu by a blank line.
+fn Model.menu(self) -> List<Text> {
+  var shown = List<Text>()
+  for (slug, story) in @by_deadline() {
+    if story.is_waiting() { shown.push("{shown.size + 1}. {@row(slug, story)}") }
+  }
+
+  if shown.is_empty() { return ["No story is waiting for an editor."] }
+  shown + ["Next story?", "Type a row's number or its name. Nothing has changed."]
+}
+
+fn day_and_time(hour: Int) -> Text { "{["Mon", "Tue", "Wed"][hour / 24]} {time_of(hour)}" }
+
+fn listed(items: [Text]) -> Text {
+  if items.is_empty() { "-" } else { items.join(", ") }
+}
