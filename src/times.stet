@@ -18,8 +18,13 @@ pub fn WallClock.parse_deadline(self, typed: Str) -> Moment? {
   @parse(typed, @now - overdue_window, :earlier)
 }
 
-// An embargo that has no date is never in the past, so 00:01 holds a story that's filed at 23:00.
-pub fn WallClock.parse_embargo(self, typed: Str) -> Moment? { @parse(typed, @now, :later) }
+// An embargo that has no date is always still to come, so 00:01 holds a story that's filed at
+// 23:00.
+pub fn WallClock.parse_embargo(self, typed: Str) -> Moment? {
+  claim if typed.words().list().size == 1 and result is some(lifts) { @now < lifts }
+
+  @parse(typed, @now + 1us, :later)
+}
 
 pub fn WallClock.show(self, moment: Moment) -> Text {
   local = @zone.to_local(moment)

@@ -12,6 +12,7 @@ fn late_evening() -> WallClock { new_york(utc("2027-01-08T04:00")) }
 test "an embargo with no date is the next time that the clock shows it" {
   expect late_evening().parse_embargo("23:30") == utc("2027-01-08T04:30")
   expect late_evening().parse_embargo("00:01") == utc("2027-01-08T05:01")
+  expect late_evening().parse_embargo("23:00") == utc("2027-01-09T04:00")
   expect late_evening().parse_embargo("22:59") == utc("2027-01-09T03:59")
 }
 
@@ -42,5 +43,5 @@ expect late_evening().show(utc("2027-11-07T06:30")) == "2027-11-07 01:30 EST"
 test "an embargo with no date never starts out lifted" (minutes: u32, clock: time.TimeOfDay) {
   now = utc("2027-01-01T00:00") + 1m * (Int(minutes) % 600_000)
   typed = "{clock.hour.zero_pad(2)}:{clock.minute.zero_pad(2)}"
-  expect new_york(now).parse_embargo(typed) is some(lifts) and now <= lifts <= now + 25h
+  expect new_york(now).parse_embargo(typed) is some(lifts) and now < lifts <= now + 25h
 }
