@@ -440,6 +440,14 @@ test "at a terminal, Ctrl-C gives up one command and not the desk" with scenario
   })
 }
 
+test "at a terminal, Ctrl-C at the prompt drops the line and not the desk" with scenarios {
+  with_desk(() => {
+    app = evening_at_terminal()
+    press(app, "spike storm\u{3}", "\ndesk>")
+    press(app, "join cy\r", "cy has joined the desk.\ndesk>")
+  })
+}
+
 test "a terminal that can't draw gets plain lines" with scenarios {
   with_desk(() => {
     app = start_command("TERM=dumb", has_terminal: true)
@@ -497,6 +505,28 @@ test "a damaged file is reported and left alone" with scenarios {
     result = run_command("", input: "join ann\n")
     expect result.exit_code == 1 and result.stderr.starts_with("copydesk: desk.json is damaged")
     expect read_file("data/desk.json") == `{"editors": [`
+  })
+}
+
+test "a file that gives a story to a barred or missing editor is reported" with scenarios {
+  (editor, why) = each(
+    ("ann", "ann has a conflict with school-board."),
+    ("cy", "a story has an editor that it can't have"),
+  )
+  with_desk(() => {
+    _ = run_command("", input: evening() + readying("budget"))
+    saved = read_file("data/desk.json") else panic("the desk was saved")
+    write_file("data/desk.json", saved.replace(`"editor": "bo"`, "\"editor\": \"{editor}\""))
+    expect run_command("", input: "list\n")
+      == CommandResult { exit_code: 1, stderr: "copydesk: desk.json is damaged: {why}\n" }
+  })
+}
+
+test "a subject that isn't UTF-8 is refused, and not read as another" with scenarios {
+  with_desk(() => {
+    result = run_command("", input: concat(["join ann\nconflict ann\ncaf", [0xe9], "\neditors\n"]))
+    expect result.stdout.contains("That isn't UTF-8. Nothing has changed.\n")
+    expect result.stdout.ends_with("ann     -        -\n")
   })
 }
 

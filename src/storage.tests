@@ -1,4 +1,5 @@
 import idmap
+import time
 import ./desk { conflict, story_about }
 import ./names { name }
 import ./stories { at }
@@ -26,6 +27,21 @@ test "a desk reads back as it was saved" {
   expect loaded.stories.values == busy_desk().stories.values
   expect loaded.conflicts == busy_desk().conflicts
   expect views.editor_list(loaded) == views.editor_list(busy_desk())
+}
+
+test "any words, and any time that can be typed, read back as they were saved" (words: Text) {
+  moment = Moment.from_ms(each(time.min_millis, -60_000, time.max_millis))
+  tag = names.parse(words) else name("taxes")
+  var desk = Desk()
+  id = desk.add_story(Story(tag, words, [tag], moment, moment))
+  desk.assign(id, desk.add_editor(name("ann")))
+  desk.finish_editing(id)
+  desk.write_headline(id, words)
+  desk.send_back(id, words)
+  _ = desk.declare(Conflict { editor: tag, subject: tag })
+  loaded = decode(encode(desk))
+  expect loaded.stories.values == desk.stories.values
+  expect loaded.conflicts == desk.conflicts
 }
 
 test "a file that breaks a rule is refused" {
@@ -160,6 +176,12 @@ test "a night with restarts agrees with a plain model" (opening: Opening, steps:
       editor = desk.editor_of(id).map(found => desk.editors.at(found).name)
       expect Int(desk.stories.at(id).state) == plain.place
       expect editor == plain.editor.map(person => name(person.name))
+      expect desk.stories.at(id).embargo == plain.embargo.map(minute => at(minute))
+      expect Set.of(desk.stories.at(id).subjects)
+        == Set.of(plain.topics.map(topic => name(topic.name)))
     }
+
+    declared = model.conflicts.map(((person, topic)) => conflict(person.name, topic.name))
+    expect desk.conflicts == declared
   }
 }
