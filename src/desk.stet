@@ -148,6 +148,9 @@ pub fn Desk.add_story(edit self, take story: Story) -> Id<Story> {
 }
 
 pub fn Desk.add_editor(edit self, name: Name) -> Id<Editor> {
+  claim succeeds == (old @editors).values.all(editor => editor.name != name)
+  claim if succeeds { @editors.get(result) == Editor { name } } else { identical(self, old self) }
+
   if @find_editor(name) is not none { fail Refusal.already_joined(name) }
   @editors.add(Editor { name })
 }

@@ -55,8 +55,8 @@ claim before desk.Desk.set_embargo(_, _, embargo) inside session.Session.step {
 // That function's own claim says that cutting short an embargo takes a yes.
 claim never uses desk.Desk.set_embargo except [session.Session.change_embargo]
 
-// Only these commands add a story, take one off the desk or move one back, and each has its own
-// claims. Loading the saved desk adds stories too.
+// Only these commands add a story or take one off the desk, and each has its own claims. Loading
+// the saved desk adds stories too, which is only tested.
 claim never uses desk.Desk.add_story except [session.Session.file, storage.open]
 
 claim never uses desk.Desk.remove_story except [

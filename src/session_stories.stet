@@ -110,10 +110,11 @@ fn Session.spike(edit self, id: Id<Story>) -> Text {
 fn Session.clear_released(edit self) -> Text {
   claim before desk.Desk.remove_story(_, _) { last dialog.Dialog.confirm returned true }
 
-  // It clears no story that's still to go out.
+  // A yes clears the released stories, and none that's still to go out.
   claim every id: Id<Story> {
-    if (old @desk).stories.get(id) is some(story) and story.state is not :released {
-      @desk.stories.get(id) == story
+    if (old @desk).stories.get(id) is some(story) {
+      is_cleared = story.state is :released and dialog.Dialog.confirm returned true
+      @desk.stories.get(id) == if is_cleared { none } else { some(story) }
     }
   }
 
@@ -121,7 +122,15 @@ fn Session.clear_released(edit self) -> Text {
   if released.is_empty() { return "There are no released stories to clear." }
   count = released.size.with_noun("released story", "released stories")
   if not @dialog.confirm("Forget {count}?") { return "Nothing was cleared." }
-  for id in released { @desk.remove_story(id) }
+  for done, id in released {
+    invariant every other: Id<Story> {
+      @desk.stories.get(other)
+        == if released[..done].has(other) { none } else { (old @desk).stories.get(other) }
+    }
+
+    @desk.remove_story(id)
+  }
+
   "Cleared {count}."
 }
 
