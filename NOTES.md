@@ -14,12 +14,13 @@
 - **Can a released story be sent back?** Here it can't, since it has left the desk.
 
 ## Rules that must always hold
-1. No story is released before its embargo lifts.
+1. No story is released before its embargo lifts, and cutting an embargo short takes a yes.
 2. No editor has a story on a subject that they have declared a conflict with.
 3. A story has at most one editor, and that editor is on the desk.
 4. A story only moves forward, one state at a time. A send-back returns it exactly one.
-5. No story is released unless the slot has confirmed it.
+5. No story is released unless the slot has been shown that story, and has confirmed it.
 6. The menu of what to edit next has every story that needs an editor, earliest deadline first.
+7. A story starts as filed, as it was given, and stays on the desk until it's spiked or cleared.
 
 ## Other rules
 - An embargo with no date is the next time that the clock shows it, so it never starts out lifted. A
@@ -32,6 +33,7 @@
 - A story that's sent back from ready needs its headline typed again.
 - Stories with the same deadline are in slug order. Editors are offered least busy first.
 - A whole slug or name wins over a part of a longer one. A part that fits several brings up a menu.
+- In a plain menu, a row's number wins over a slug or a name that's the same number.
 - A slug stays taken until its story is spiked, or is released and then cleared.
 - A terminal asks again after a bad answer. With plain lines the command is given up, and the next
   line is read as a command. A refusal is a reply like any other, and doesn't change the exit code.
