@@ -606,5 +606,6 @@ type Opening = Size where it <= full_night.size
 // Random steps seldom get a story to its release, so some of the full night is taken first.
 test "a typed night agrees with a plain model" (opening: Opening, steps: List<Step>)
     with scenarios {
+  set_time_limit(120s)
   expect_night(full_night[..opening] + steps + [:restart(:power_cut)])
 }
