@@ -354,6 +354,21 @@ test "a new subject can cost a story its editor" with scenarios {
   with_desk(() => expect_dialog(transcript, after: evening() + "assign storm\nann\n"))
 }
 
+test "a conflict holds though the subject or the editor is punctuated differently" with scenarios {
+  transcript = """
+    > assign bank
+    jr-smith has a conflict with jp-morgan.
+    No editor on the desk can take bank.
+    > leave smith
+    jr-smith has left the desk.
+    > join J. R. Smith
+    j-r-smith has joined the desk. Still barred from: jp-morgan.
+    """
+  declared = "join J.R. Smith\nconflict smith\nJ.P. Morgan\n"
+  subject = each("J. P. Morgan", "JPMorgan")
+  with_desk(() => expect_dialog(transcript, after: declared + filing("bank", subject, "23:30")))
+}
+
 test "spike removes an unreleased story, and clear the released ones" with scenarios {
   transcript = """
     > spike storm
