@@ -1,4 +1,4 @@
-import ./names { name }
+import ./names { Gap, name, spell }
 import ./stories { at }
 
 pub fn conflict(editor: Str, subject: Str) -> Conflict {
@@ -130,4 +130,21 @@ test "a story that's removed frees its editor and its slug" {
   desk.remove_story(budget)
   expect desk.stories_of(ann).is_empty()
   expect desk.editor_of(desk.add_story(story_about("budget", ["taxes"]))) is none
+}
+
+type LastToCome = assignment | declaration | subject
+
+test "only its letters say whether a conflict applies" (gaps: [List<Gap>; 4], is_same: Bool) {
+  declared = conflict(spell("jrsmith", gaps[0]), spell("jpmorgan", gaps[1]))
+  subject = name(spell(if is_same { "JPMorgan" } else { "JPMorgen" }, gaps[2]))
+  last_to_come = each(LastToCome.all)
+  var desk = Desk()
+  editor = desk.add_editor(name(spell("JRSmith", gaps[3])))
+  bank = desk.add_story(story_about("bank", ["money"]))
+  if last_to_come is not :declaration { _ = desk.declare(declared) }
+  if last_to_come is not :subject { _ = desk.add_subject(bank, subject) }
+  desk.assign(bank, editor) catch Refusal(_) {}
+  if last_to_come is :declaration { _ = desk.declare(declared) }
+  if last_to_come is :subject { _ = desk.add_subject(bank, subject) }
+  expect (desk.editor_of(bank) is none) == is_same
 }

@@ -18,3 +18,28 @@ expect parse_list("") is none
 test "a name that's shown can be typed again" (typed: Text) {
   if parse(typed) is some(found) { expect parse(found.spelling) == found }
 }
+
+// What people put between the letters of a name, or leave out.
+pub table Gap    | typed: Str {
+  nothing        | ""
+  space          | " "
+  hyphen         | "-"
+  stop           | "."
+  stop_and_space | ". "
+  ampersand      | " & "
+  apostrophe     | "'"
+  left_quote     | "\u{2018}"
+  right_quote    | "\u{2019}"
+  backtick       | "`"
+  acute          | "\u{b4}"
+  okina          | "\u{2bb}"
+  raised_comma   | "\u{2bc}"
+  zero_width     | "\u{200b}"
+}
+
+// Puts one of the gaps after each letter, for as long as they last.
+pub fn spell(letters: Str, gaps: [Gap]) -> Text {
+  var typed = ""
+  for index, letter in letters.char_list() { typed.add("{letter}{gaps.get(index)?.typed else ""}") }
+  typed
+}
