@@ -4,8 +4,8 @@
 - **What if a conflict turns up on a story that an editor already has?** The spec only bars
   assigning. Here the editor is taken off the story at once. It keeps its state, and can't move
   forward until it has another editor.
-- **When are two subjects the same?** Here only if they have the same words, whatever the case,
-  spacing and punctuation. A conflict with `school-board` doesn't bar a story that's tagged
+- **When are two subjects the same?** Here only if they have the same letters and digits, whatever
+  the case, spacing and punctuation. A conflict with `school-board` doesn't bar a story that's tagged
   `schools` or `county-school-board`, so the desk has to agree on its subjects. Tab completes them.
 - **Can a conflict be withdrawn?** The spec doesn't say, so no command does it. A conflict also
   outlasts an editor's leaving the desk, and bars them when they join again.
@@ -27,6 +27,9 @@
   deadline with no date may be up to six hours in the past. The hour needs two digits.
 - Where the clocks change, an embargo takes the later reading of a time, and a deadline the earlier.
 - An embargoed story can be edited and given its headline. Only its release waits.
+- Editors whose names differ only in spacing or punctuation share their conflicts.
+- If an older saved desk gives a story to an editor whose conflict is only punctuated differently, the
+  editor is taken off it as the desk opens, with a line on standard error.
 - A story needs a source, a subject, a deadline, and an embargo or the word `none`.
 - A story keeps its editor until it's released, sent back to filed or reassigned. If the editor
   leaves, it keeps its state and returns to the `next` menu.

@@ -9,6 +9,10 @@ pub data Editor { name: Name }
 // leaves the desk and joins again.
 pub data Conflict { editor: Name, subject: Name }
 
+fn Conflict.bars(self, editor: Editor, story: Story) -> Bool {
+  @editor.is_like(editor.name) and story.subjects.any(subject => @subject.is_like(subject))
+}
+
 pub type Desk {
   pub readonly stories: IdMap<Story> = IdMap.new(),
   pub readonly editors: IdMap<Editor> = IdMap.new(),
@@ -90,7 +94,9 @@ pub type Desk {
 
 spec fn is_impartial(editor: Editor, story: Story, conflicts: [Conflict]) -> Bool {
   every conflict in conflicts {
-    conflict.editor != editor.name or not story.subjects.has(conflict.subject)
+    every subject in story.subjects {
+      not (conflict.editor.is_like(editor.name) and conflict.subject.is_like(subject))
+    }
   }
 }
 
@@ -122,14 +128,12 @@ pub fn Desk.stories_of(self, editor: Id<Editor>) -> [Id<Story>] { @assignments.m
 
 // Returns the subjects that this editor has declared a conflict with.
 pub fn Desk.conflicts_of(self, editor: Name) -> List<Name> {
-  @conflicts.filter(conflict => conflict.editor == editor).map(conflict => conflict.subject)
+  @conflicts.filter(conflict => conflict.editor.is_like(editor)).map(conflict => conflict.subject)
 }
 
 // Returns a conflict that bars this editor from this story, if there is one.
 pub fn Desk.conflict_between(self, editor: Id<Editor>, id: Id<Story>) -> Conflict? {
-  name = @editors.at(editor).name
-  subjects = @stories.at(id).subjects
-  try @conflicts.first_where(conflict => conflict.editor == name and subjects.has(conflict.subject))
+  try @conflicts.first_where(conflict => conflict.bars(@editors.at(editor), @stories.at(id)))
 }
 
 pub fn Desk.add_story(edit self, take story: Story) -> Id<Story> {
@@ -183,9 +187,7 @@ pub fn Desk.declare(edit self, conflict: Conflict) -> List<Id<Story>> {
   }
 
   freed = @stories.ids().filter(id => {
-    @editor_of(id) is some(editor)
-      and @editors.at(editor).name == conflict.editor
-      and @stories.at(id).subjects.has(conflict.subject)
+    @editor_of(id) is some(editor) and conflict.bars(@editors.at(editor), @stories.at(id))
   })
 
   for done, id in freed {
@@ -327,8 +329,7 @@ pub fn Desk.add_subject(edit self, id: Id<Story>, subject: Name) -> Conflict? {
 
   @stories.at(id).add_subject(subject)
   editor = try @assignments.owner_of(id)
-  conflict = Conflict { editor: @editors.at(editor).name, subject }
-  if not @conflicts.has(conflict) { return none }
+  conflict = try @conflicts.first_where(one => one.bars(@editors.at(editor), @stories.at(id)))
   _ = @assignments.remove_member(id)
   conflict
 }

@@ -537,6 +537,19 @@ test "a file that gives a story to a barred or missing editor is reported" with 
   })
 }
 
+test "an older file opens, without an editor whose conflict had been missed" with scenarios {
+  with_desk(() => {
+    _ = run_command("", input: evening() + "assign storm\nann\n")
+    saved = read_file("data/desk.json") else panic("the desk was saved")
+    write_file("data/desk.json", saved.replace("weather", "schoolboard"))
+    result = run_command("", input: "edited storm\n")
+    expect result == CommandResult {
+      stdout: "No: that story needs an editor first.\n",
+      stderr: "copydesk: ann has a conflict with school-board. storm needs another editor.\n",
+    }
+  })
+}
+
 test "a subject that isn't UTF-8 is refused, and not read as another" with scenarios {
   with_desk(() => {
     result = run_command("", input: concat(["join ann\nconflict ann\ncaf", [0xe9], "\neditors\n"]))

@@ -3,7 +3,8 @@
 // school-board.
 import unicode
 
-pub type Name { pub readonly spelling: Text }
+// `letters` is the spelling with nothing between or inside its words, as in schoolboard.
+pub type Name { pub readonly spelling: Text, letters: Text }
 
 pub Name is Ordered
 
@@ -23,8 +24,14 @@ pub fn parse(typed: Str) -> Name? {
   }
 
   words = unicode.split_where(plain, is_word_break).filter(word => not word.is_empty())
-  if words.is_empty() { none } else { Name { spelling: unicode.nfc(words.join("-")) } }
+  if words.is_empty() { return none }
+  spelling = unicode.nfc(words.join("-"))
+  Name { spelling, letters: letters_of(spelling) }
 }
+
+// People don't agree on where a name's words end, so a conflict goes by this and not by `==`. It
+// takes J.P. Morgan, J. P. Morgan and JPMorgan for the same name.
+pub fn Name.is_like(self, other: Name) -> Bool { @letters == other.letters }
 
 // Reads names that have commas or semicolons between them. Returns none unless each is a name.
 pub fn parse_list(typed: Str) -> List<Name>? {
@@ -40,6 +47,22 @@ pub fn join(names: [Name]) -> Text { names.map(name => name.spelling).join(", ")
 
 // These are dropped without ending a word, so that U.S. is US and O'Brien is OBrien.
 fn is_silent(c: Char) -> Bool { c is '.' | '\'' | '’' or unicode.is_default_ignorable(c) }
+
+fn letters_of(spelling: Str) -> Text {
+  var letters = ""
+  for word in spelling.split('-') {
+    // An accent that was typed for an apostrophe, as in O´Brien, is left at the start of a word.
+    (_, rest) = unicode.split_prefix_where(word, c => unicode.category(c) is :nonspacing_mark)
+    for c in rest.chars {
+      if not is_apostrophe_letter(c) { letters.push_char(c) }
+    }
+  }
+
+  letters
+}
+
+// Unicode counts these as letters, such as the one in Hawaiʻi, but they're often typed as '.
+fn is_apostrophe_letter(c: Char) -> Bool { c is '\u{2b9}'..='\u{2bf}' }
 
 fn is_word_break(c: Char) -> Bool {
   c.is_space() or c.is_unsafe_to_print() or unicode.is_punctuation_or_symbol(c)

@@ -84,7 +84,19 @@ fn decode(contents: [u8]) -> Desk {
     id = desk.add_story(entry.story)
     name = entry.editor else continue
     if entry.story.state is :filed { fail BadAssignment {} }
-    desk.assign(id, desk.find_editor(name) else fail BadAssignment {})
+    editor = desk.find_editor(name) else fail BadAssignment {}
+    has_exact_conflict =
+      entry.story.subjects.any(subject => desk.conflicts.has(Conflict { editor: name, subject }))
+
+    // Earlier versions missed a conflict that was punctuated differently. That isn't damage, so
+    // it's treated as any other conflict that turns up late.
+    if not has_exact_conflict and desk.conflict_between(editor, id) is some(conflict) {
+      why = "{views.barred(conflict)} {entry.story.slug} needs another editor."
+      Log.line("copydesk: {system.unquoted_line(why)}")
+      continue
+    }
+
+    desk.assign(id, editor)
   }
 
   desk
