@@ -442,6 +442,15 @@ test "at a terminal, the slug prompt remembers earlier slugs" with scenarios {
   })
 }
 
+test "at a terminal, subjects that are pasted on two lines aren't run together" with scenarios {
+  with_desk(() => {
+    app = evening_at_terminal()
+    press(app, "conflict bo\r", "Subjects:")
+    press(app, "\u{1b}[200~Weather\nAcme\u{1b}[201~\r", "with commas between them.\nSubjects:")
+    press(app, "Weather, Acme\r", "bo is barred from: weather, acme.\ndesk>")
+  })
+}
+
 test "at a terminal, Ctrl-C gives up one command and not the desk" with scenarios {
   (keys, shown) = each(
     ("file arts\r", "From (reporter or wire):"),
