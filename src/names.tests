@@ -43,3 +43,32 @@ pub fn spell(letters: Str, gaps: [Gap]) -> Text {
   for index, letter in letters.char_list() { typed.add("{letter}{gaps.get(index)?.typed else ""}") }
   typed
 }
+
+// What stands between the items of a list, as it's typed or pasted.
+table Divider       | typed: Str | is_comma: Bool {
+  comma             | ", "       | true
+  semicolon         | ";"        | true
+  comma_and_break   | ",\n"      | true
+  wide_comma        | "\u{ff0c}" | true
+  ideographic_comma | "\u{3001}" | true
+  arabic_comma      | "\u{60c} " | true
+  arabic_semicolon  | "\u{61b} " | true
+  line_feed         | "\n"       | false
+  carriage_return   | "\r"       | false
+  bullet            | "\r\n- "   | false
+  tab               | "\t"       | false
+  vertical_tab      | "\u{b}"    | false
+  line_separator    | "\u{2028}" | false
+}
+
+test "a list gives each of its names, or is refused" (items: List<(Divider, List<Gap>)>) {
+  var typed = "taxes", expected: List<Name> = [name("taxes")]
+  for index, (divider, gaps) in items {
+    item = spell("ward{index}", gaps)
+    typed.add("{divider.typed}{item}")
+    expected.push(name(item))
+  }
+
+  has_commas = items.all(((divider, _)) => divider.is_comma)
+  expect parse_list(typed) == if has_commas { some(expected) } else { none }
+}
