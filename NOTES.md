@@ -27,6 +27,8 @@
   deadline with no date may be up to six hours in the past. The hour needs two digits.
 - Where the clocks change, an embargo takes the later reading of a time, and a deadline the earlier.
 - An embargoed story can be edited and given its headline. Only its release waits.
+- A comma or a semicolon always ends a subject. A subject, slug or name with a tab or a line break
+  inside it is refused, since a pasted list could be one or several.
 - Editors whose names differ only in spacing or punctuation share their conflicts.
 - If an older saved desk gives a story to an editor whose conflict is only punctuated differently, the
   editor is taken off it as the desk opens, with a line on standard error.

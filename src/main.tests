@@ -80,7 +80,7 @@ test "a mistake is explained, and the desk goes on" with scenarios {
     > quit now
     Type quit by itself.
     > join ?
-    A name needs a letter or a digit.
+    A name needs a letter or a digit, and can't have a tab or a line break.
     > leave bo
     No editor on the desk matches bo.
     > join

@@ -13,11 +13,18 @@ pub Name is Shown {
 }
 
 pub Name is FromText {
-  fn read(text: Str) -> Name? { parse(text) }
+  fn read(text: Str) -> Name? { reduce(text) }
 }
 
-// Returns none if the text has no letter or digit.
+// Returns none if the text has no letter or digit. It does too if there's a tab or a line break
+// inside it, as in a pasted list, since that could be one name or several.
 pub fn parse(typed: Str) -> Name? {
+  if unicode.split_where(unicode.trim(typed), is_tab_or_line_break).size > 1 { return none }
+  reduce(typed)
+}
+
+// Saved names are read by this too, so a change here changes what an old desk means.
+fn reduce(typed: Str) -> Name? {
   var plain = ""
   for c in unicode.name_key(unicode.nfkc(typed)).chars {
     if not is_silent(c) { plain.push_char(c) }
@@ -36,7 +43,7 @@ pub fn Name.is_like(self, other: Name) -> Bool { @letters == other.letters }
 // Reads names that have commas or semicolons between them. Returns none unless each is a name.
 pub fn parse_list(typed: Str) -> List<Name>? {
   var found = List<Name>()
-  for part in unicode.split_where(unicode.nfkc(typed), c => c is ',' | ';') {
+  for part in unicode.split_where(unicode.nfkc(typed), is_comma_or_semicolon) {
     found.push_unique(try parse(part))
   }
 
@@ -44,6 +51,11 @@ pub fn parse_list(typed: Str) -> List<Name>? {
 }
 
 pub fn join(names: [Name]) -> Text { names.map(name => name.spelling).join(", ") }
+
+// Chinese, Japanese and Arabic have their own.
+fn is_comma_or_semicolon(c: Char) -> Bool { c is ',' | ';' | '、' | '\u{60c}' | '\u{61b}' }
+
+fn is_tab_or_line_break(c: Char) -> Bool { c is '\t'..='\r' | '\u{85}' | '\u{2028}' | '\u{2029}' }
 
 // These are dropped without ending a word, so that U.S. is US and O'Brien is OBrien.
 fn is_silent(c: Char) -> Bool { c is '.' | '\'' | '’' or unicode.is_default_ignorable(c) }

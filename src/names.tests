@@ -9,6 +9,7 @@ expect name("U.S. Steel") == name("us steel")
 expect name("O’Brien") == name("o'brien")
 expect name("Cafe\u{301}") == name("CAFÉ")
 expect name("हिन्दी").spelling == "हिन्दी"
+expect parse("ann\njoin bo") is none
 expect parse(" -?\u{1b} ") is none
 
 expect parse_list("Taxes, school board; taxes") == [name("taxes"), name("school-board")]

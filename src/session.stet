@@ -91,7 +91,7 @@ fn Session.run(edit self, command: Command, operand: Str) -> Text {
 
 fn clock_in(zone: Zone) -> WallClock { WallClock { zone, now: Clock.now() } }
 
-const name_hint = "A name needs a letter or a digit."
+const name_hint = "A name needs a letter or a digit, and can't have a tab or a line break."
 
 // Returns the name that was typed after the command, or asks for one if nothing was.
 fn Session.name_from(edit self, operand: Str, question: Str, known: [Text] = []) -> Name {
