@@ -506,6 +506,20 @@ test "a second terminal can't open the same desk" with scenarios {
   })
 }
 
+test "a desk that's put in place of the open one isn't overwritten" with scenarios {
+  with_desk(() => {
+    _ = run_command("other", input: evening())
+    other = read_file("other/desk.json") else panic("the desk was saved")
+    app = start_command("")
+    exchange(app, "join cy\n", "cy has joined the desk.")
+    write_file("data/desk.json", other)
+    app.type_text("join di\n")
+    exit_code = app.wait_for_exit(1s)
+    expect read_file("data/desk.json") == other
+    expect exit_code == 1 and not app.stdout().contains("di has joined")
+  })
+}
+
 test "whatever fails, a change is saved whole or not at all" with scenarios {
   with_desk(() => {
     _ = run_command("", input: evening() + readying("storm"))
