@@ -40,14 +40,23 @@ pub fn Storage.save(edit self, desk: Desk) {
       and (@saved == old @saved or last io.save(_, written) returned _ and written == @saved.bytes)
   }
 
+  // It never replaces a desk that this run hasn't seen.
+  claim before io.save(_, _) {
+    last read_if_there returned found and (found is none or found == (old @saved).bytes)
+  }
+
   contents = encode(desk)
   if contents == @saved { return }
   io.save(@file, contents)
   @saved = contents
 }
 
+fn read_if_there(file: Path) -> List<u8>? {
+  io.read(file) catch io.Error { reason: :missing, .. } { return none }
+}
+
 fn load(file: Path) -> Desk {
-  contents = io.read(file) catch io.Error { reason: :missing, .. } { return Desk() }
+  contents = read_if_there(file) else return Desk()
   decode(contents) catch e {
     why = match e {
       json.Error(problem) => "{problem}"
