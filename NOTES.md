@@ -44,4 +44,5 @@
   line is read as a command. A refusal is a reply like any other, and doesn't change the exit code.
 - History lasts for one run.
 - Only one run at a time can have a desk open. A damaged file or a failed save stops the program with
-  exit code 1, and a damaged file is left as it is.
+  exit code 1, and a damaged file is left as it is. So is a file that something else has changed while
+  the desk was open: the next change isn't saved, and stops the program. A missing file is written again.

@@ -2,7 +2,7 @@
 import extra/tui
 import server/scenarios {
   CommandResult, HostProcess, becomes_true, check_all_or_nothing, move_clock, power_loss, read_file,
-  run_command, set_disk_fault, start_command, write_file,
+  remove_file, run_command, set_disk_fault, start_command, write_file,
 }
 import ./commands
 import ./night_model { Ending, Model, Step }
@@ -517,6 +517,17 @@ test "a desk that's put in place of the open one isn't overwritten" with scenari
     exit_code = app.wait_for_exit(1s)
     expect read_file("data/desk.json") == other
     expect exit_code == 1 and not app.stdout().contains("di has joined")
+  })
+}
+
+test "a file that's removed under the open desk is written again" with scenarios {
+  with_desk(() => {
+    app = start_command("")
+    exchange(app, "join cy\n", "cy has joined the desk.")
+    remove_file("data/desk.json")
+    app.type_text("join di\nquit\n")
+    expect app.wait_for_exit(1s) == 0
+    expect_dialog("> join cy\ncy is already on the desk.")
   })
 }
 

@@ -14,9 +14,9 @@ data SavedStory { story: Story, editor: Name? }
 
 SavedDesk is Json { is_saved = true }
 
-// `saved` is the desk as it was last read or written, so that a command that only looks saves
-// nothing.
-pub type Storage { file: Path, lock: io.Lock, saved: Text }
+// `saved` is the file as it was last read or written. It shows when there's nothing new to save,
+// and when something else has written there.
+pub type Storage { file: Path, lock: io.Lock, saved: List<u8> }
 
 // Returns the saved desk, and keeps any other run out of the folder until the Storage is dropped.
 pub fn open(folder: Path) -> (Storage, Desk) {
@@ -29,24 +29,34 @@ pub fn open(folder: Path) -> (Storage, Desk) {
   // undo.
   io.sync(folder)
   file: Path = "{folder}/desk.json"
-  desk = load(file)
-  (Storage { file, lock, saved: encode(desk) }, desk)
+  saved = read_if_there(file) else encode(Desk()).into_bytes()
+  desk = load(saved)
+  (Storage { file, lock, saved }, desk)
 }
 
 pub fn Storage.save(edit self, desk: Desk) {
   // It only skips a desk that the file already has.
   claim if succeeds {
-    @saved == encode(desk)
-      and (@saved == old @saved or last io.save(_, written) returned _ and written == @saved.bytes)
+    @saved == encode(desk).bytes
+      and (@saved == old @saved or last io.save(_, written) returned _ and written == @saved)
   }
 
   // It never replaces a desk that this run hasn't seen.
-  claim before io.save(_, _) {
-    last read_if_there returned found and (found is none or found == (old @saved).bytes)
+  claim before io.save(file, _) {
+    identical(file, old @file)
+      and last read_if_there(checked) returned found
+      and identical(checked, file)
+      and (found is none or found == old @saved)
   }
 
-  contents = encode(desk)
+  contents = encode(desk).into_bytes()
   if contents == @saved { return }
+
+  // The lock doesn't stop a copy, or a run that began after the folder was moved.
+  if read_if_there(@file) is some(found) and found != @saved {
+    fail error.other("something else has changed desk.json, so it was left as it is")
+  }
+
   io.save(@file, contents)
   @saved = contents
 }
@@ -55,8 +65,7 @@ fn read_if_there(file: Path) -> List<u8>? {
   io.read(file) catch io.Error { reason: :missing, .. } { return none }
 }
 
-fn load(file: Path) -> Desk {
-  contents = read_if_there(file) else return Desk()
+fn load(contents: [u8]) -> Desk {
   decode(contents) catch e {
     why = match e {
       json.Error(problem) => "{problem}"
