@@ -36,6 +36,11 @@ test "when the clocks change, an embargo takes the later reading and a deadline 
   expect late_evening().parse_deadline("2027-03-14 02:30") == utc("2027-03-14T06:30")
 }
 
+test "an embargo with no date is tomorrow's if the clocks have already jumped over it" {
+  // It's 03:10, and the clocks went from 02:00 to 03:00 ten minutes ago.
+  expect new_york(utc("2027-03-14T07:10")).parse_embargo("02:30") == utc("2027-03-15T06:30")
+}
+
 expect late_evening().show(utc("2027-01-08T05:01")) == "Fri 00:01"
 expect late_evening().show(utc("2027-01-15T05:01")) == "2027-01-15 00:01"
 expect late_evening().show(utc("2027-11-07T06:30")) == "2027-11-07 01:30 EST"
