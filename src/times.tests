@@ -50,3 +50,36 @@ test "an embargo with no date never starts out lifted" (minutes: u32, clock: tim
   typed = "{clock.hour.zero_pad(2)}:{clock.minute.zero_pad(2)}"
   expect new_york(now).parse_embargo(typed) is some(lifts) and now < lifts <= now + 25h
 }
+
+// Watches New York's clock until it shows this minute of the day, or jumps over it. A minute that's
+// shown twice counts the second time, and one that's skipped is when it would have come.
+fn watch_for(minute: Int, clock: WallClock) -> Moment {
+  var moment = clock.now
+  loop {
+    before = minute_shown(clock, moment)
+    moment += 1m
+    shown = minute_shown(clock, moment)
+    if shown == minute {
+      return if minute_shown(clock, moment + 1h) == minute { moment + 1h } else { moment }
+    }
+
+    if before < minute < shown { return moment + 1m * (minute - before - 1) }
+  }
+}
+
+fn minute_shown(clock: WallClock, moment: Moment) -> Int {
+  shown = clock.zone.to_local(moment).time
+  Int(shown.hour) * 60 + Int(shown.minute)
+}
+
+test "an embargo with no date is when a watcher would see it come, as the clocks change or not" {
+  midnight = utc(each("2027-01-08T05:00", "2027-03-14T05:00", "2027-11-07T04:00"))
+  for elapsed in -60..=240 by 20 {
+    clock = new_york(midnight + 1m * elapsed)
+    for minute in 0..=240 by 10 {
+      typed = "{(minute / 60).zero_pad(2)}:{(minute % 60).zero_pad(2)}"
+      expect (clock.now, typed, clock.parse_embargo(typed))
+        == (clock.now, typed, some(watch_for(minute, clock)))
+    }
+  }
+}
