@@ -43,7 +43,14 @@ fn WallClock.parse(self, typed: Str, not_before: Moment, lean: Lean) -> Moment? 
 }
 
 fn WallClock.first_at(self, clock: time.TimeOfDay, not_before: Moment, lean: Lean) -> Moment? {
-  var date = @zone.to_local(not_before).date
+  start = @zone.to_local(not_before)
+  var date = start.date
+
+  // A time that the clocks have jumped over is gone for today, though its later reading isn't.
+  if clock < start.time and @zone.to_moment(LocalTime { date, time: clock }) is :skipped(_, _) {
+    date = try date.plus_days(1)
+  }
+
   loop {
     moment = try @moment_of(date, clock, lean)
     if moment >= not_before { return moment }
