@@ -206,6 +206,21 @@ test "the slot picks by deadline, and can't pick an editor who has a conflict" w
   with_desk(() => expect_dialog(transcript, after: evening()))
 }
 
+test "a plain menu takes a name as it was first typed" with scenarios {
+  transcript = """
+    > next
+    1.  city-budget  Mon 23:30  filed  -
+    Next story?
+    > City Budget
+    1.  ann-lee  0 stories
+    Editor for city-budget?
+    > Ann Lee
+    city-budget is being edited (ann-lee).
+    """
+  setup = "join Ann Lee\n" + filing("City Budget", "taxes", "23:30")
+  with_desk(() => expect_dialog(transcript, after: setup))
+}
+
 test "a story is edited, headlined and sent back" with scenarios {
   transcript = """
     > back budget
