@@ -5,6 +5,7 @@ import server/scenarios {
   remove_file, run_command, set_disk_fault, start_command, write_file,
 }
 import ./commands
+import ./names { Gap, name, spell }
 import ./night_model { Ending, Model, Step }
 
 // In this zone, the machine starts at 18:00 on Monday 1 March 2027.
@@ -219,6 +220,20 @@ test "a plain menu takes a name as it was first typed" with scenarios {
     """
   setup = "join Ann Lee\n" + filing("City Budget", "taxes", "23:30")
   with_desk(() => expect_dialog(transcript, after: setup))
+}
+
+test "a name is taken as it was first typed, wherever it's asked for" (gaps: [List<Gap>; 2])
+    with scenarios {
+  (slug, editor) = (spell("Budget", gaps[0]), spell("AnnLee", gaps[1]))
+  setup = "join {editor}\njoin al\n" + filing(slug, "taxes", "23:30") + filing("b", "x", "22:00")
+  assigning =
+    each("assign {slug}\n{editor}\n", "assign\n{slug}\n{editor}\n", "next\n{slug}\n{editor}\n")
+  with_desk(() => {
+    result = run_command("", input: "{setup}{assigning}leave\n{editor}\n")
+    expect result.stdout.ends_with(
+      "{name(editor)} has left the desk.\n{name(slug)} needs another editor.\n"
+    )
+  })
 }
 
 test "a story is edited, headlined and sent back" with scenarios {
