@@ -7,6 +7,7 @@ import terminal
 import unicode
 import extra/prompt
 import extra/term_ui
+import ./names
 
 // `lines` has a line editor for each question, so that each has its own history.
 pub type Dialog { input: io.Reader, has_terminal: Bool, lines: Map<Text, prompt.Input> = Map() }
@@ -104,7 +105,8 @@ fn Dialog.pick_by_number(edit self, question: Str, rows: [List<Text>]) -> Size {
   say(unicode.format_table(numbered, [:right]))
   @ask(question, "Type a row's number or its name.", typed => {
     if typed.to_int() is some(number) and 1 <= number <= rows.size { return number - 1 }
-    rows.find_where(row => unicode.equals_no_case(row[0], typed))
+    name = try names.parse(typed)
+    rows.find_where(row => row[0] == name.spelling)
   })
 }
 
