@@ -622,6 +622,20 @@ test "a subject that isn't UTF-8 is refused, and not read as another" with scena
   })
 }
 
+test "a command that isn't UTF-8 is refused, and not read as another" with scenarios {
+  command = each("join", "leave")
+  with_desk(() => {
+    input = concat(["join karen\n{command} Ren", [0xe9], "\neditors\n"])
+    expect run_command("", input: input).stdout == """
+      karen has joined the desk.
+      That isn't UTF-8. Nothing has changed.
+      EDITOR  STORIES  CONFLICTS
+      karen   -        -
+
+      """
+  })
+}
+
 // Types the lines, and returns all that they print, with one space between words. An unknown
 // command marks the end, so this fails if the program asks more questions than the lines answer.
 fn replies_to(app: HostProcess, typed: [Text]) -> List<Text> {
