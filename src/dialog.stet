@@ -27,7 +27,7 @@ fn can_draw() -> Bool {
 
 // Returns none when the input has ended. Tab completes any of `words`.
 pub fn Dialog.read_command(edit self, words: [Text]) -> Text? {
-  if not @has_terminal { return unicode.trim((try @input.read_line()).utf8_lossy()) }
+  if not @has_terminal { return unicode.trim(try @read_plain_line()) }
   match @edit_line("desk>", words) {
     :text(typed) => unicode.trim(typed)
     :interrupted => ""
@@ -86,7 +86,12 @@ fn Dialog.read_answer(edit self, question: Str, words: [Text]) -> Text {
   }
 
   say(question)
-  line = @input.read_line() else fail Unanswered { why: "The input ended." }
+  @read_plain_line() else fail Unanswered { why: "The input ended." }
+}
+
+// Returns none when the input has ended.
+fn Dialog.read_plain_line(edit self) -> Text? {
+  line = try @input.read_line()
   line.utf8() else fail Unanswered { why: "That isn't UTF-8." }
 }
 

@@ -45,9 +45,9 @@ pub fn Session.new(take desk: Desk, take zone: Zone) -> Session {
 // Reads and runs one command, and returns its reply. Returns none once the slot has finished.
 pub fn Session.step(edit self) -> Text? {
   if @is_closed { return none }
-  line = try @dialog.read_command(@command_words())
-  if line.is_empty() { return "" }
   {
+    line = try @dialog.read_command(@command_words())
+    if line.is_empty() { return "" }
     (command, operand) = commands.parse(line)
     @run(command, operand)
   } catch e {
