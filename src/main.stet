@@ -23,6 +23,11 @@ claim before desk.Desk.release(_, _, now) inside session.Session.step {
   last dialog.Dialog.confirm returned true and last Clock.now returned now
 }
 
+// The clock is read after that yes, since it may have been corrected while the question was open.
+claim before desk.Desk.release(_, _, _) inside session.Session.step {
+  after dialog.Dialog.confirm returned true { Clock.now returned _ }
+}
+
 // The yes is to a question that names that story.
 claim before desk.Desk.release(current, id, _) inside session.Session.step {
   last dialog.Dialog.confirm(_, question) returned true

@@ -1,5 +1,6 @@
 // Runs the slot's commands. Each asks its questions, changes the desk and returns its reply.
 import idmap { Id }
+import unicode
 import zone { Zone }
 import ./commands { Command, Mistake }
 import ./desk { Conflict, Desk, Editor }

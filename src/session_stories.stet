@@ -156,6 +156,14 @@ fn Session.ask_deadline(edit self) -> Moment {
 
 // A blank doesn't mean that there's no embargo, or a stray Enter would drop one.
 fn Session.ask_embargo(edit self) -> Moment? {
+  // The time was read as an embargo, and not as a deadline, which may be in the past.
+  claim if succeeds and result is some(lifts) { last times.WallClock.parse_embargo returned lifts }
+
+  // A story only goes without an embargo if the slot said so.
+  claim if succeeds and result is none {
+    last dialog.Dialog.read_answer returned typed and unicode.trim(typed).lower_ascii() == "none"
+  }
+
   @dialog.ask<Moment?>("Embargo (a time, or none):", time_hint, typed => {
     if typed.lower_ascii() == "none" { return some(none) }
     some(some(try clock_in(@zone).parse_embargo(typed)))
