@@ -1,14 +1,28 @@
 # Notes
 
 ## Open questions about the spec
+- **When are two subjects the same?** Here only if they have the same letters and digits, whatever
+  the case, spacing and punctuation, so the desk has to agree on its subjects. Tab completes them.
+  A conflict with `school-board` doesn't bar a story that's tagged `schools` or
+  `county-school-board`, and one with `Nestlé` doesn't bar `Nestle`. `Acme, Inc.` is two subjects,
+  `acme` and `inc`, and neither is `Acme Inc.` The desk could ignore accents, and bar or warn when one
+  subject is a part of another. That would also catch unrelated ones, such as `board` and `water-board`.
+- **Should part of a name be enough for an editor?** Here it is, with no question. If Ann isn't on
+  the desk and Joanna is, `conflict ann` bars Joanna for good and records nothing for Ann, and `leave ann`
+  takes Joanna off. The reply names Joanna. Those two commands could need a whole name, or a yes.
 - **What if a conflict turns up on a story that an editor already has?** The spec only bars
   assigning. Here the editor is taken off the story at once. It keeps its state, and can't move
-  forward until it has another editor.
-- **When are two subjects the same?** Here only if they have the same letters and digits, whatever
-  the case, spacing and punctuation. A conflict with `school-board` doesn't bar a story that's tagged
-  `schools` or `county-school-board`, so the desk has to agree on its subjects. Tab completes them.
+  forward until it has another editor. So a ready story can then go out with the first editor's edit
+  and headline. It could go back to editing instead.
+- **Should a dated embargo that has already passed be questioned?** Here it isn't, since wire copy can
+  come late. But at 23:00 on the 7th, `2027-01-07 00:01` for `2027-01-08 00:01` holds nothing, and only
+  the weekday on the card shows it. It could take a yes.
+- **Should a script stop at its first refusal?** Here it goes on, and the lines that were meant as
+  answers are read as commands. After a refused `headline`, the headline `Leave Ann` takes Ann off the
+  desk. It could stop with exit code 1.
 - **Can a conflict be withdrawn?** The spec doesn't say, so no command does it. A conflict also
-  outlasts an editor's leaving the desk, and bars them when they join again.
+  outlasts an editor's leaving the desk, and bars them when they join again under that name.
+  `Ann` and `Ann Lee` are two people.
 - **Can an embargo be changed?** Here it can until the release, since sources move them. Shortening or
   lifting one that's in force has to be confirmed.
 - **Can a released story be sent back?** Here it can't, since it has left the desk.
@@ -21,11 +35,13 @@
 5. No story is released unless the slot has been shown that story, and has confirmed it.
 6. The menu of what to edit next has every story that needs an editor, earliest deadline first.
 7. A story starts as filed, as it was given, and stays on the desk until it's spiked or cleared.
+8. A save doesn't replace a desk that this run hasn't seen.
 
 ## Other rules
 - An embargo with no date is the next time that the clock shows it, so it never starts out lifted. A
   deadline with no date may be up to six hours in the past. The hour needs two digits.
 - Where the clocks change, an embargo takes the later reading of a time, and a deadline the earlier.
+  With no date, a time that they have already jumped over is the next day's.
 - An embargoed story can be edited and given its headline. Only its release waits.
 - A comma or a semicolon always ends a subject. A subject, slug or name with a tab or a line break
   inside it is refused, since a pasted list could be one or several.
