@@ -650,7 +650,11 @@ fn expect_night(steps: [Step]) {
   with_desk(() => {
     var model = Model(), app = start_command("")
     move_clock(1h * (model.now - 18))
+    var began = Clock.monotonic()
     for step in steps {
+      // Typing takes time, and the model's clock stays on the hour.
+      move_clock(began - Clock.monotonic())
+      began = Clock.monotonic()
       if step is :set_clock(hour) { move_clock(1h * (hour - model.now)) }
       if step is :restart(ending) {
         match ending {
@@ -705,6 +709,10 @@ const full_night: List<Step> = [
 
 test "a full night is all there after a restart, however the run ended" with scenarios {
   expect_night(full_night + [:restart(each(Ending.all)), :release(:budget, true), :clear(true)])
+}
+
+test "a night that takes minutes to type still agrees with the model" with scenarios {
+  expect_night(List.filled(600, Step.clear(false)) + full_night)
 }
 
 type Opening = Size where it <= full_night.size
