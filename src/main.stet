@@ -74,8 +74,10 @@ claim before desk.Desk.send_back(_, _, _) inside session.Session.step {
   last commands.parse returned (:back, _) and not desk.Desk.send_back called
 }
 
-// Only that function writes, and its own claim says what it may replace.
+// Once the folder is open, only `save` writes there, and its own claim says what it may replace.
 claim never uses io.save except [storage.Storage.save]
+
+claim never uses files except [files.read, storage.open, storage.Storage.save]
 
 // A reply is only shown once its change has been saved. If a save fails, the program stops, so that
 // the slot never works on a desk that the next run wouldn't have.
