@@ -73,6 +73,42 @@ test "editors join, declare conflicts and leave" with scenarios {
     """))
 }
 
+test "part of an editor's name asks nothing and changes nothing" with scenarios {
+  transcript = """
+    > conflict ann
+    No editor on the desk is called ann. Type the whole name: ann-lee, joanna.
+    > leave ann
+    No editor on the desk is called ann. Type the whole name: ann-lee, joanna.
+    > leave jo
+    No editor on the desk is called jo. Type the whole name: joanna.
+    > leave zed
+    No editor on the desk matches zed.
+    > editors
+    EDITOR   STORIES  CONFLICTS
+    ann-lee  -        -
+    bo       -        -
+    joanna   -        -
+    > conflict ANN LEE
+    Subjects:
+    > acme
+    ann-lee is barred from: acme.
+    """
+  with_desk(() => expect_dialog(transcript, after: "join Joanna\njoin Ann Lee\njoin Bo\n"))
+}
+
+test "with Ann away, her name doesn't stand for Joanna" with scenarios {
+  command = each("conflict ann", "leave ann", "conflict\nann", "leave\nann")
+  with_desk(() => {
+    result = run_command("", input: "join Joanna\n{command}\neditors\n")
+    expect result.stdout.ends_with("""
+      No editor on the desk is called ann. Type the whole name: joanna.
+      EDITOR  STORIES  CONFLICTS
+      joanna  -        -
+
+      """)
+  })
+}
+
 test "a mistake is explained, and the desk goes on" with scenarios {
   with_desk(() => expect_dialog("""
     > dance\u{1b}
