@@ -69,6 +69,11 @@ claim never uses desk.Desk.remove_story except [
   session.Session.clear_released,
 ]
 
+// Only a command bars an editor or removes one, and `step` claims that their whole name was typed.
+claim never uses desk.Desk.declare except [session.Session.step, storage.open]
+
+claim never uses desk.Desk.remove_editor except [session.Session.step]
+
 // A story only goes back when the slot has typed `back`.
 claim before desk.Desk.send_back(_, _, _) inside session.Session.step {
   last commands.parse returned (:back, _) and not desk.Desk.send_back called

@@ -714,6 +714,8 @@ fn expect_night(steps: [Step]) {
 // It has every kind of step, and ends with a story in each of the last three states.
 const full_night: List<Step> = [
   :join(:joanna),
+  :conflict(:ann, :steel, :steel),
+  :leave(:ann),
   :join(:ann),
   :file(:storm, :schools, 24, :no_embargo),
   :file(:budget_cuts, :steel, 23, :undated(24)),

@@ -112,14 +112,14 @@ fn Model.run(edit self, step: Step) -> List<Text> {
       @people.add(person)
       ["join {person.name}"]
     }
-    :leave(typed) => {
-      if @find_person(typed) is some(person) { @people.retain(other => other != person) }
-      ["leave {typed.name}"]
+    :leave(person) => {
+      @people.retain(other => other != person)
+      ["leave {person.name}"]
     }
-    :conflict(typed, first, second) => {
-      person = @find_person(typed) else return ["conflict {typed.name}"]
+    :conflict(person, first, second) => {
+      if not @people.has(person) { return ["conflict {person.name}"] }
       for topic in [first, second] { @conflicts.push_unique((person, topic)) }
-      ["conflict {typed.name}", "{first.declared}; {second.declared}"]
+      ["conflict {person.name}", "{first.declared}; {second.declared}"]
     }
     :set_clock(hour) => {
       @now = hour
@@ -129,14 +129,10 @@ fn Model.run(edit self, step: Step) -> List<Text> {
   }
 }
 
-// A whole slug or name wins over a part of a longer one.
+// A whole slug wins over a part of a longer one.
 fn Model.run_on_story(edit self, command: Str, typed: Slug, step: Step) -> List<Text> {
   slug = if typed is :budget and not @stories.has(typed) { Slug.budget_cuts } else { typed }
   ["{command} {typed.shown}"] + @answer(slug, step)
-}
-
-fn Model.find_person(self, typed: Person) -> Person? {
-  if @people.has(typed) { typed } else if @people.has(:joanna) { :joanna } else { none }
 }
 
 fn Model.answer(edit self, slug: Slug, step: Step) -> List<Text> {

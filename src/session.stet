@@ -39,12 +39,24 @@ spec fn is_accounted_for(was: Story, now: Story) -> Bool {
     and every subject in was.subjects { now.subjects.has(subject) }
 }
 
+// This is the name that was read from the rest of the command's line, or else asked for.
+spec fn was_typed(name: Name) -> Bool {
+  last commands.parse returned (_, operand)
+    and last Session.name_from(_, given) returned typed
+    and given == operand
+    and typed == name
+}
+
 pub fn Session.new(take desk: Desk, take zone: Zone) -> Session {
   Session { desk, zone, dialog: Dialog() }
 }
 
 // Reads and runs one command, and returns its reply. Returns none once the slot has finished.
 pub fn Session.step(edit self) -> Text? {
+  // A command only bars an editor, or takes one off the desk, if their whole name was typed.
+  claim before desk.Desk.declare(_, conflict) { was_typed(conflict.editor) }
+  claim before desk.Desk.remove_editor(current, id) { was_typed(current.editors.at(id).name) }
+
   if @is_closed { return none }
   {
     line = try @dialog.read_command(@command_words())
