@@ -3,9 +3,6 @@
 ## Open questions about the spec
 - **Do accents make a different subject?** Here they do, so a conflict with `Nestlé` doesn't bar
   `Nestle`.
-- **Should part of a name be enough for an editor?** Here it is, with no question. If Ann isn't on
-  the desk and Joanna is, `conflict ann` bars Joanna for good and records nothing for Ann, and `leave ann`
-  takes Joanna off. The reply names Joanna. Those two commands could need a whole name, or a yes.
 
 ## Rules that must always hold
 1. No story is released before its embargo lifts, and cutting an embargo short takes a yes.
@@ -18,6 +15,7 @@
 8. A save doesn't replace a desk that this run hasn't seen.
 9. No story is given an embargo that has already lifted without a yes.
 10. A card always cautions when the story's recorded edit or headline is by someone with a conflict.
+11. `conflict` and `leave` only act on the editor whose whole name was typed.
 
 ## Other rules
 - An embargo with no date is the next time that the clock shows it, so it never starts out lifted. A
@@ -50,7 +48,8 @@
   leaves, it keeps its state and returns to the `next` menu.
 - A story that's sent back from ready needs its headline typed again.
 - Stories with the same deadline are in slug order. Editors are offered least busy first.
-- A whole slug or name wins over a part of a longer one. A part that fits several brings up a menu.
+- A whole slug wins over a part of a longer one. A part that fits several brings up a menu.
+- A part of an editor's name asks nothing and changes nothing. The reply lists the names that have it.
 - In a plain menu, a row's number wins over a slug or a name that's the same number.
 - A slug stays taken until its story is spiked, or is released and then cleared.
 - A terminal asks again after a bad answer. With plain lines the command is given up, and the next

@@ -43,5 +43,6 @@ pub fn parse(line: Str) -> (Command, Text) {
 pub fn help() -> Text {
   rows: List<List<Text>> =
     Command.all.map(command => ["{command.name} {command.operand}", "{command.summary}"])
-  unicode.format_table(rows, []) + "Part of a slug or a name is enough for STORY or EDITOR."
+  unicode.format_table(rows, [])
+    + "Part of a slug is enough for STORY. EDITOR needs the whole name."
 }

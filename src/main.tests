@@ -54,11 +54,7 @@ test "editors join, declare conflicts and leave" with scenarios {
     joanna has joined the desk.
     > join ann lee
     ann-lee is already on the desk.
-    > conflict ann
-    1.  ann-lee  0 stories
-    2.  joanna   0 stories
-    Which editor?
-    > 1
+    > conflict Ann Lee
     Subjects:
     > School Board, Acme Corp.
     ann-lee is barred from: school-board, acme-corp.
@@ -66,7 +62,7 @@ test "editors join, declare conflicts and leave" with scenarios {
     EDITOR   STORIES  CONFLICTS
     ann-lee  -        school-board, acme-corp
     joanna   -        -
-    > leave lee
+    > leave ann-lee
     ann-lee has left the desk.
     > join ANN LEE
     ann-lee has joined the desk. Still barred from: school-board, acme-corp.
@@ -425,12 +421,12 @@ test "a conflict holds though the subject or the editor is punctuated differentl
     > assign bank
     jr-smith has a conflict with jp-morgan.
     No editor on the desk can take bank.
-    > leave smith
+    > leave J.R. Smith
     jr-smith has left the desk.
     > join J. R. Smith
     j-r-smith has joined the desk. Still barred from: jp-morgan.
     """
-  declared = "join J.R. Smith\nconflict smith\nJ.P. Morgan\n"
+  declared = "join J.R. Smith\nconflict J.R. Smith\nJ.P. Morgan\n"
   subject = each("J. P. Morgan", "JPMorgan")
   with_desk(() => expect_dialog(transcript, after: declared + filing("bank", subject, "23:30")))
 }

@@ -29,17 +29,10 @@ fn Session.declare_conflicts(edit self, editor: Id<Editor>) -> Text {
   "{name} is barred from: {names.join(@desk.conflicts_of(name))}.{views.freed_lines(@desk, freed)}"
 }
 
-// Finds an editor by their name or a part of it, and shows a menu if that fits several.
+// Only a whole name will do, since a part of one may be the whole name of someone who's away.
 fn Session.choose_editor(edit self, operand: Str) -> Id<Editor> {
   typed = @name_from(operand, "Editor:", @editor_names())
-  if @desk.find_editor(typed) is some(editor) { return editor }
-  found = @desk.editors.ids()
-    .filter(editor => @desk.editors.at(editor).name.spelling.contains(typed.spelling))
-  match found {
-    [] => fail Mistake { message: "No editor on the desk matches {typed}." }
-    [only] => only
-    else => @pick_editor("Which editor?", found)
-  }
+  @desk.find_editor(typed) else fail Mistake { message: views.no_such_editor(@desk, typed) }
 }
 
 fn Session.pick_editor(edit self, question: Str, editors: [Id<Editor>]) -> Id<Editor> {

@@ -78,6 +78,15 @@ pub fn editor_row(desk: Desk, editor: Id<Editor>) -> List<Text> {
   ["{desk.editors.at(editor).name}", desk.stories_of(editor).size.with_noun("story", "stories")]
 }
 
+// Offers the names that have the typed one as a part.
+pub fn no_such_editor(desk: Desk, typed: Name) -> Text {
+  longer = desk.editors.values
+    .map(editor => editor.name)
+    .filter(name => name.spelling.contains(typed.spelling))
+  if longer.is_empty() { return "No editor on the desk matches {typed}." }
+  "No editor on the desk is called {typed}. Type the whole name: {names.join(longer.sorted())}."
+}
+
 // Returns a line, to go after a reply, for each story that has just lost its editor.
 pub fn freed_lines(desk: Desk, freed: [Id<Story>]) -> Text {
   slugs(desk, freed).map(slug => "\n{slug} needs another editor.").join("")
