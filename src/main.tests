@@ -431,6 +431,54 @@ test "a conflict holds though the subject or the editor is punctuated differentl
   with_desk(() => expect_dialog(transcript, after: declared + filing("bank", subject, "23:30")))
 }
 
+test "a conflict holds though a subject's accent is dropped, but ø isn't o" with scenarios {
+  transcript = """
+    > assign cocoa
+    ann has a conflict with nestlé.
+    1.  bo  0 stories
+    Editor for cocoa?
+    > bo
+    cocoa is being edited (bo).
+    > assign wind
+    1.  ann  0 stories
+    2.  bo   1 story
+    Editor for wind?
+    > ann
+    wind is being edited (ann).
+    > tag wind
+    wind is being edited (ann).
+    Subjects:
+    > NESTLE
+    wind is about: orsted, nestle.
+    ann has a conflict with nestlé.
+    wind needs another editor.
+    """
+  setup = "join Ann\njoin Bo\nconflict Ann\nNestlé, Ørsted\n"
+    + filing("cocoa", "Nestle", "23:30")
+    + filing("wind", "Orsted", "23:30")
+  with_desk(() => expect_dialog(transcript, after: setup))
+}
+
+test "names that differ by an accent are two editors, who share their conflicts" with scenarios {
+  transcript = """
+    > join Jose
+    jose has joined the desk. Still barred from: acme.
+    > leave José
+    No editor on the desk matches josé.
+    > join José
+    josé has joined the desk. Still barred from: acme.
+    > conflict Jose
+    Subjects:
+    > zenith, acme
+    jose is barred from: acme, zenith.
+    > editors
+    EDITOR  STORIES  CONFLICTS
+    jose    -        acme, zenith
+    josé    -        acme, zenith
+    """
+  with_desk(() => expect_dialog(transcript, after: "join José\nconflict José\nacme\nleave José\n"))
+}
+
 test "spike removes an unreleased story, and clear the released ones" with scenarios {
   transcript = """
     > spike storm
@@ -642,6 +690,25 @@ test "an older file opens, without an editor whose conflict had been missed" wit
     expect result == CommandResult {
       stdout: "No: that story needs an editor first.\n",
       stderr: "copydesk: ann has a conflict with school-board. storm needs another editor.\n",
+    }
+  })
+}
+
+test "an older file opens, without an editor whose conflict had other accents" with scenarios {
+  (editor, subject) = each(("josé", "nestle"), ("jose", "nestlé"))
+  with_desk(() => {
+    _ = run_command("", input: "join bo\n")
+    write_file(
+      "data/desk.json",
+      """
+        \{"editors": ["{editor}"], "conflicts": [\{"editor": "josé", "subject": "nestlé"}],
+        "stories": [\{"editor": "{editor}", "story": \{"slug": "cocoa", "source": "AP",
+        "subjects": ["{subject}"], "deadline": "2027-03-01T14:30:00Z", "state": "editing"}}]}
+        """,
+    )
+    expect run_command("", input: "edited cocoa\n") == CommandResult {
+      stdout: "No: that story needs an editor first.\n",
+      stderr: "copydesk: josé has a conflict with nestlé. cocoa needs another editor.\n",
     }
   })
 }
