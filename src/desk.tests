@@ -1,4 +1,4 @@
-import ./names { Gap, name, spell }
+import ./names { Accenting, Gap, name, spell }
 import ./stories { at }
 
 pub fn conflict(editor: Str, subject: Str) -> Conflict {
@@ -134,17 +134,28 @@ test "a story that's removed frees its editor and its slug" {
 
 type LastToCome = assignment | declaration | subject
 
-test "only its letters say whether a conflict applies" (gaps: [List<Gap>; 4], is_same: Bool) {
-  declared = conflict(spell("jrsmith", gaps[0]), spell("jpmorgan", gaps[1]))
-  subject = name(spell(if is_same { "JPMorgan" } else { "JPMorgen" }, gaps[2]))
+// Tries to give the editor a story on the subject, in each order that the three facts can come.
+fn is_barred(declared: Conflict, editor_name: Str, subject: Str) -> Bool {
   last_to_come = each(LastToCome.all)
   var desk = Desk()
-  editor = desk.add_editor(name(spell("JRSmith", gaps[3])))
+  editor = desk.add_editor(name(editor_name))
   bank = desk.add_story(story_about("bank", ["money"]))
   if last_to_come is not :declaration { _ = desk.declare(declared) }
-  if last_to_come is not :subject { _ = desk.add_subject(bank, subject) }
+  if last_to_come is not :subject { _ = desk.add_subject(bank, name(subject)) }
   desk.assign(bank, editor) catch Refusal(_) {}
   if last_to_come is :declaration { _ = desk.declare(declared) }
-  if last_to_come is :subject { _ = desk.add_subject(bank, subject) }
-  expect (desk.editor_of(bank) is none) == is_same
+  if last_to_come is :subject { _ = desk.add_subject(bank, name(subject)) }
+  desk.editor_of(bank) is none
+}
+
+test "only its letters say whether a conflict applies" (gaps: [List<Gap>; 4], is_same: Bool) {
+  declared = conflict(spell("jrsmith", gaps[0]), spell("jpmorgan", gaps[1]))
+  subject = spell(if is_same { "JPMorgan" } else { "JPMorgen" }, gaps[2])
+  expect is_barred(declared, spell("JRSmith", gaps[3]), subject) == is_same
+}
+
+test "no accents change whether a conflict applies" (ways: [Accenting; 4], is_same: Bool) {
+  declared = conflict(ways[0].spell("ines"), ways[1].spell("nestle"))
+  subject = ways[2].spell(if is_same { "NESTLE" } else { "NASTLE" })
+  expect is_barred(declared, ways[3].spell("Ines"), subject) == is_same
 }

@@ -805,6 +805,10 @@ const full_night: List<Step> = [
   :restart(:power_cut),
   :clear(false),
   :spike(:budget_cuts, false),
+  :join(:accented),
+  :conflict(:accented, :cocoa, :cocoa),
+  :assign(:budget_cuts, :joanna),
+  :tag(:budget_cuts, :cocoa, :cocoa),
   :leave(:joanna),
 ]
 

@@ -73,3 +73,60 @@ test "a list gives each of its names, or is refused" (items: List<(Divider, List
   has_commas = items.all(((divider, _)) => divider.is_comma)
   expect parse_list(typed) == if has_commas { some(expected) } else { none }
 }
+
+// The marks that Latin alphabets put on their letters, above, below and to the side.
+pub table Accent | mark: Str {
+  grave          | "\u{300}"
+  acute          | "\u{301}"
+  circumflex     | "\u{302}"
+  tilde          | "\u{303}"
+  dot_above      | "\u{307}"
+  diaeresis      | "\u{308}"
+  ring           | "\u{30a}"
+  caron          | "\u{30c}"
+  horn           | "\u{31b}"
+  dot_below      | "\u{323}"
+  cedilla        | "\u{327}"
+  ogonek         | "\u{328}"
+}
+
+// A letter may have several accents, which a keyboard may send as part of it or after it.
+pub data Accenting { accents: List<List<Accent>>, is_composed: Bool }
+
+pub fn Accenting.spell(self, letters: Str) -> Text {
+  var typed = ""
+  for index, letter in letters.char_list() {
+    typed.push_char(letter)
+    if @accents.get(index) is some(accents) {
+      for accent in accents { typed.add(accent.mark) }
+    }
+  }
+
+  if @is_composed { unicode.nfc(typed) } else { typed }
+}
+
+test "every accented letter is like its bare one, if it's Latin and only then" {
+  for code in 0..0x20000 {
+    letter = Char.of(u32(code)) else continue
+    if not unicode.is_letter(letter) { continue }
+    [bare, _, ..] = unicode.nfd("{letter}").char_list() else continue
+    is_latin = unicode.script(letter) is :latin
+    expect (letter, name("a{letter}z").is_like(name("a{bare}z"))) == (letter, is_latin)
+  }
+}
+
+test "a stroke is part of its letter, and marks count in other scripts" {
+  (marked, bare) = each(
+    ("Ørsted", "Orsted"),
+    ("Łódź", "Lodz"),
+    ("Αθήνα", "Αθηνα"),
+    ("Café Йорк", "Cafe Иорк"),
+    ("Tata कुल", "Tata कल"),
+    ("ガス", "カス"),
+  )
+  expect not name(marked).is_like(name(bare))
+}
+
+expect name("İstanbul").is_like(name("Istanbul"))
+expect name("Café Йорк").is_like(name("Cafe Йорк"))
+expect name("Nestle\u{301}").spelling == "nestlé"

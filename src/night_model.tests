@@ -8,12 +8,20 @@ pub table Slug | shown: Str {
   storm        | "storm"
 }
 
-pub type Person = ann | joanna
+// Names that differ only by an accent are two editors, who share their conflicts.
+pub table Person | shown: Str | bare: BareName {
+  ann            | "ann"      | :ann
+  joanna         | "joanna"   | :joanna
+  accented       | "joánna"   | :joanna
+}
+
+pub type BareName = ann | joanna
 
 // A subject is spelled one way on a story, and another way in a conflict.
-pub table Topic | shown: Str     | tagged: Str    | declared: Str {
-  schools       | "school-board" | "School Board" | "school_board"
-  steel         | "us-steel"     | "U.S. Steel"   | "us steel"
+pub table Topic | shown: Str     | tagged: Str    | declared: Str  | barred: Str {
+  schools       | "school-board" | "School Board" | "school_board" | "school-board"
+  steel         | "us-steel"     | "U.S. Steel"   | "us steel"     | "us-steel"
+  cocoa         | "nestle"       | "NESTLE"       | "Nestlé"       | "nestlé"
 }
 
 pub table Words | typed: Str {
@@ -62,7 +70,7 @@ pub type Model {
   pub readonly now: Hour = 22,
   stories: Map<Slug, PlainStory> = Map(),
   people: Set<Person> = Set(),
-  conflicts: List<(Person, Topic)> = [],
+  conflicts: List<(BareName, Topic)> = [],
 }
 
 pub fn Model.new() -> Model { Model {} }
@@ -74,13 +82,18 @@ pub fn Model.take_step(edit self, step: Step) -> List<Text> {
   for slug in Slug.all {
     edit story = @stories.get(slug) else continue
     person = story.editor else continue
-    is_barred = story.topics.any(topic => @conflicts.has((person, topic)))
+    is_barred = story.topics.any(topic => @conflicts.has((person.bare, topic)))
     if is_barred or not @people.has(person) or story.place is :filed | :released {
       story.editor = none
     }
   }
 
   typed
+}
+
+// These are in the order that they were declared.
+fn Model.conflicts_of(self, person: Person) -> List<Topic> {
+  @conflicts.filter(((bare, _)) => bare == person.bare).map(((_, topic)) => topic)
 }
 
 fn Model.run(edit self, step: Step) -> List<Text> {
@@ -110,16 +123,16 @@ fn Model.run(edit self, step: Step) -> List<Text> {
     }
     :join(person) => {
       @people.add(person)
-      ["join {person.name}"]
+      ["join {person.shown}"]
     }
     :leave(person) => {
       @people.retain(other => other != person)
-      ["leave {person.name}"]
+      ["leave {person.shown}"]
     }
     :conflict(person, first, second) => {
-      if not @people.has(person) { return ["conflict {person.name}"] }
-      for topic in [first, second] { @conflicts.push_unique((person, topic)) }
-      ["conflict {person.name}", "{first.declared}; {second.declared}"]
+      if not @people.has(person) { return ["conflict {person.shown}"] }
+      for topic in [first, second] { @conflicts.push_unique((person.bare, topic)) }
+      ["conflict {person.shown}", "{first.declared}; {second.declared}"]
     }
     :set_clock(hour) => {
       @now = hour
@@ -141,14 +154,15 @@ fn Model.answer(edit self, slug: Slug, step: Step) -> List<Text> {
   held_until = story.held_until(@now)
   match step {
     :assign(_, person) => {
-      offered = @people.filter(one => not story.topics.any(topic => @conflicts.has((one, topic))))
+      offered =
+        @people.filter(one => not story.topics.any(topic => @conflicts.has((one.bare, topic))))
       if offered.is_empty() { return [] }
       if offered.has(person) {
         story.editor = person
         if story.place is :filed { story.place = :editing }
       }
 
-      ["{person.name}"]
+      ["{person.shown}"]
     }
     :edited(_) if story.place is :editing and story.editor is not none => {
       story.place = :headline
@@ -252,7 +266,7 @@ fn card(slug: Slug, story: PlainStory) -> List<Text> {
     "Deadline {day_and_time(story.due)}",
     "Embargo {story.embargo.map(hour => day_and_time(hour)) else "none"}",
     "State {story.place.name}",
-    "Editor {story.editor?.name else "-"}",
+    "Editor {story.editor?.shown else "-"}",
   ]
   if story.headline is some(words) { shown.push("Headline {words.typed}") }
   for (_, words) in story.notes { shown.push("Note {words.typed}") }
@@ -267,7 +281,7 @@ fn Model.story_list(self) -> List<Text> {
 }
 
 fn Model.row(self, slug: Slug, story: PlainStory) -> Text {
-  row = "{slug.shown} {day_and_time(story.due)} {story.place.name} {story.editor?.name else "-"}"
+  row = "{slug.shown} {day_and_time(story.due)} {story.place.name} {story.editor?.shown else "-"}"
   var watch = List<Text>()
   if story.due <= @now { watch.push("late") }  // The clock is always just past the hour.
   if story.held_until(@now) is some(lifts) { watch.push("embargo {day_and_time(lifts)}") }
@@ -279,8 +293,8 @@ fn Model.editor_list(self) -> List<Text> {
   if @people.is_empty() { return ["No editors are on the desk."] }
   ["EDITOR STORIES CONFLICTS"] + Person.all.filter(one => @people.has(one)).map(person => {
     slugs = Slug.all.filter(slug => @stories.get(slug)?.editor == person)
-    topics = @conflicts.filter(((one, _)) => one == person).map(((_, topic)) => "{topic.shown}")
-    "{person.name} {listed(slugs.map(slug => "{slug.shown}"))} {listed(topics)}"
+    topics = @conflicts_of(person).map(topic => "{topic.barred}")
+    "{person.shown} {listed(slugs.map(slug => "{slug.shown}"))} {listed(topics)}"
   })
 }
 
