@@ -1,8 +1,7 @@
 # Notes
 
 ## Open questions about the spec
-- **Do accents make a different subject?** Here they do, so a conflict with `Nestlé` doesn't bar
-  `Nestle`.
+None.
 
 ## Rules that must always hold
 1. No story is released before its embargo lifts, and cutting an embargo short takes a yes.
@@ -27,9 +26,9 @@
 - An embargo can move until the release. Cutting short one that's in force takes a yes of its own.
 - An embargoed story can be edited and given its headline. Only its release waits.
 - A release is final, so a released story can't be sent back.
-- Subjects are the same if they have the same letters and digits, whatever the case, spacing and
-  punctuation. One that's only part of another is a different subject, so a conflict with
-  `school-board` doesn't bar `county-school-board`.
+- Subjects are the same if they have the same letters and digits, whatever the case, spacing,
+  punctuation and accents on Latin letters. One that's only part of another is a different subject, so
+  a conflict with `school-board` doesn't bar `county-school-board`.
 - A comma or a semicolon always ends a subject. A subject, slug or name with a tab or a line break
   inside it is refused, since a pasted list could be one or several.
 - No command withdraws a conflict. It outlasts an editor's leaving, and bars them when they join
@@ -40,9 +39,10 @@
   reassignment, leaving and restarts don't erase that. Steps that an older version took have no record.
 - While either of those two has a conflict with one of the story's subjects, its card ends with a
   caution, the edit's first. It names the conflict that was declared first, and doesn't stop a release.
-- Editors whose names differ only in spacing or punctuation share their conflicts.
-- If an older saved desk gives a story to an editor whose conflict is only punctuated differently, the
-  editor is taken off it as the desk opens, with a line on standard error.
+- Editors whose names differ only in spacing, punctuation or accents on Latin letters can both be on
+  the desk, and share their conflicts. A subject that both have declared is listed once.
+- If an older saved desk gives a story to an editor whose conflict is only punctuated or accented
+  differently, the editor is taken off it as the desk opens, with a line on standard error.
 - A story needs a source, a subject, a deadline, and an embargo or the word `none`.
 - A story keeps its editor until it's released, sent back to filed or reassigned. If the editor
   leaves, it keeps its state and returns to the `next` menu.

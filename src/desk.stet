@@ -126,9 +126,11 @@ pub fn Desk.editor_of(self, id: Id<Story>) -> Id<Editor>? { @assignments.owner_o
 
 pub fn Desk.stories_of(self, editor: Id<Editor>) -> [Id<Story>] { @assignments.members_of(editor) }
 
-// Returns the subjects that this editor has declared a conflict with.
+// Returns the subjects that this editor has declared a conflict with. Each is there once, even if
+// it was declared under two spellings of their name.
 pub fn Desk.conflicts_of(self, editor: Name) -> List<Name> {
-  @conflicts.filter(conflict => conflict.editor.is_like(editor)).map(conflict => conflict.subject)
+  declared = @conflicts.filter(conflict => conflict.editor.is_like(editor))
+  Set.of(declared.map(conflict => conflict.subject)).keys()
 }
 
 // Returns a conflict that bars this editor from this story, if there is one.

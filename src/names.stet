@@ -3,7 +3,8 @@
 // school-board.
 import unicode
 
-// `letters` is the spelling with nothing between or inside its words, as in schoolboard.
+// `letters` is the spelling with nothing between or inside its words, as in schoolboard, and with
+// no accents on its Latin letters.
 pub type Name { pub readonly spelling: Text, letters: Text }
 
 pub Name is Ordered
@@ -33,11 +34,11 @@ fn reduce(typed: Str) -> Name? {
   words = unicode.split_where(plain, is_word_break).filter(word => not word.is_empty())
   if words.is_empty() { return none }
   spelling = unicode.nfc(words.join("-"))
-  Name { spelling, letters: letters_of(spelling) }
+  Name { spelling, letters: without_latin_accents(letters_of(spelling)) }
 }
 
-// People don't agree on where a name's words end, so a conflict goes by this and not by `==`. It
-// takes J.P. Morgan, J. P. Morgan and JPMorgan for the same name.
+// People don't agree on where a name's words end, and wires drop accents, so a conflict goes by
+// this and not by `==`. It takes J.P. Morgan for JPMorgan, and Nestlé for Nestle.
 pub fn Name.is_like(self, other: Name) -> Bool { @letters == other.letters }
 
 // Reads names that have commas or semicolons between them. Returns none unless each is a name.
@@ -71,6 +72,18 @@ fn letters_of(spelling: Str) -> Text {
   }
 
   letters
+}
+
+// In other scripts a mark may be a vowel, or make another letter, so those are kept.
+fn without_latin_accents(letters: Str) -> Text {
+  var bare = "", is_on_latin = false
+  for c in unicode.nfd(letters).chars {
+    is_mark = unicode.category(c) is :nonspacing_mark
+    if not is_mark { is_on_latin = unicode.script(c) is :latin }
+    if not (is_mark and is_on_latin) { bare.push_char(c) }
+  }
+
+  bare
 }
 
 // Unicode counts these as letters, such as the one in Hawaiʻi, but they're often typed as '.
