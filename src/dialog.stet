@@ -10,7 +10,11 @@ import extra/term_ui
 import ./names
 
 // `lines` has a line editor for each question, so that each has its own history.
-pub type Dialog { input: io.Reader, has_terminal: Bool, lines: Map<Text, prompt.Input> = Map() }
+pub type Dialog {
+  input: io.Reader,
+  pub readonly has_terminal: Bool,
+  lines: Map<Text, prompt.Input> = Map(),
+}
 
 // A question got no usable answer, so the command that asked it does nothing.
 pub data Unanswered { why: Text }

@@ -13,6 +13,14 @@ fn with_desk(scene: fn()) {
   scenarios.run(main, autostart: false, settings: ["TZ=JST-9"], scene)
 }
 
+// Starts at 23:00 on Thursday 7 January 2027.
+fn with_late_desk(scene: fn()) {
+  with_desk(() => {
+    move_clock(5h - 24h * 53)
+    scene()
+  })
+}
+
 // Runs the program once, and checks the whole dialog. The lines that begin with ">" are typed, and
 // the others are what it has to print. `after` is typed first, and its replies aren't checked.
 fn expect_dialog(transcript: Str, after: Str = "") {
@@ -403,6 +411,93 @@ test "an embargo can be extended freely, but shortening it takes a yes" with sce
   with_desk(() => expect_dialog(transcript, after: evening()))
 }
 
+test "a story is only filed with a lifted embargo after a yes" with scenarios {
+  questions = """
+    From (reporter or wire):
+    > AP
+    Subjects:
+    > police
+    Deadline:
+    > 23:30
+    Embargo (a time, or none):
+    """
+  with_late_desk(() => expect_dialog("""
+    > file fire
+    {questions}
+    > 2027-01-07 00:01
+    An embargo until Thu 00:01 has already lifted. Is that right? [y/N]
+    > n
+    Nothing has changed.
+    > list
+    No stories are on the desk.
+    > file fire
+    {questions}
+    > 2027-01-07 00:01
+    An embargo until Thu 00:01 has already lifted. Is that right? [y/N]
+    > y
+    Filed.
+    Slug      fire
+    From      AP
+    Subjects  police
+    Deadline  Thu 23:30
+    Embargo   Thu 00:01
+    State     filed
+    Editor    -
+    > file flood
+    {questions}
+    > 00:01
+    Filed.
+    Slug      flood
+    From      AP
+    Subjects  police
+    Deadline  Thu 23:30
+    Embargo   Fri 00:01
+    State     filed
+    Editor    -
+    """))
+}
+
+test "putting a lifted embargo in place of a live one takes two yeses" with scenarios {
+  asking = """
+    > embargo fire
+    fire is waiting to be assigned.
+    Embargo (a time, or none):
+    > 2027-01-07 22:00
+    An embargo until Thu 22:00 has already lifted. Is that right? [y/N]
+    """
+  transcript = """
+    {asking}
+    >
+    Nothing has changed.
+    {asking}
+    > y
+    fire is under embargo until Fri 06:00. Has that been cut short? [y/N]
+    > n
+    The embargo stands.
+    {asking}
+    > y
+    fire is under embargo until Fri 06:00. Has that been cut short? [y/N]
+    > y
+    fire has an embargo until Thu 22:00.
+    > deadline fire
+    fire is waiting to be assigned.
+    Deadline:
+    > 2027-01-07 22:00
+    fire is due at Thu 22:00.
+    """
+  with_late_desk(() => expect_dialog(transcript, after: filing("fire", "police", "23:30", "06:00")))
+}
+
+test "an embargo is questioned if it lifted while the slot was typing it" with scenarios {
+  with_late_desk(() => {
+    app = start_command("")
+    exchange(app, "file fire\nAP\npolice\n23:30\n", "Embargo (a time, or none):")
+    move_clock(5m)
+    question = "An embargo until Thu 23:05 has already lifted. Is that right? [y/N]"
+    exchange(app, "2027-01-07 23:05\n", question)
+  })
+}
+
 test "a new subject can cost a story its editor" with scenarios {
   transcript = """
     > tag storm
@@ -558,6 +653,20 @@ test "at a terminal, subjects that are pasted on two lines aren't run together" 
     press(app, "conflict bo\r", "Subjects:")
     press(app, "\u{1b}[200~Weather\nAcme\u{1b}[201~\r", "with commas between them.\nSubjects:")
     press(app, "Weather, Acme\r", "bo is barred from: weather, acme.\ndesk>")
+  })
+}
+
+test "at a terminal, a no to a lifted embargo asks for it again" with scenarios {
+  (command, reply) = each(
+    ("file fire\rAP\rpolice\r23:30\r", "Embargo   Tue 00:01\nState     filed\nEditor    -"),
+    ("embargo storm\r", "storm has an embargo until Tue 00:01."),
+  )
+  with_desk(() => {
+    app = evening_at_terminal()
+    question = "An embargo until Mon 00:01 has already lifted. Is that right? [y/N]"
+    press(app, "{command}2027-03-01 00:01\r", question)
+    press(app, "n\r", "Embargo (a time, or none):")
+    press(app, "2027-03-02 00:01\r", "{reply}\ndesk>")
   })
 }
 
@@ -780,9 +889,10 @@ const full_night: List<Step> = [
   :conflict(:ann, :steel, :steel),
   :leave(:ann),
   :join(:ann),
+  :file(:storm, :schools, 24, :dated(22, false)),
   :file(:storm, :schools, 24, :no_embargo),
   :file(:budget_cuts, :steel, 23, :undated(24)),
-  :file(:budget, :steel, 23, :dated(25)),
+  :file(:budget, :steel, 23, :dated(25, false)),
   :next(:ann),
   :assign(:storm, :joanna),
   :edited(:budget),
@@ -798,6 +908,8 @@ const full_night: List<Step> = [
   :release(:storm, true),
   :deadline(:budget, 25),
   :tag(:budget_cuts, :steel, :schools),
+  :embargo(:budget, :dated(22, false), true),
+  :embargo(:budget, :dated(22, true), false),
   :embargo(:budget, :undated(23), false),
   :embargo(:budget, :undated(23), true),
   :release(:budget, true),

@@ -31,7 +31,7 @@ pub table Words | typed: Str {
 
 // Hours count from the start of Monday, so these run past midnight.
 pub type Hour = Int where 22 <= it <= 25
-pub type Embargo = no_embargo | dated(Hour) | undated(Hour)
+pub type Embargo = no_embargo | dated(Hour, is_meant: Bool) | undated(Hour)
 pub type Ending = quit | killed | power_cut
 
 pub type Step =
@@ -100,8 +100,11 @@ fn Model.run(edit self, step: Step) -> List<Text> {
   match step {
     :file(slug, topic, due, embargo) => {
       if @stories.has(slug) { return ["file {slug.shown}"] }
-      @stories[slug] = PlainStory { topics: [topic], due, embargo: lifts_at(embargo, @now) }
-      ["file {slug.shown}", "AP", "{topic.tagged}", time_of(due), answer_for(embargo)]
+      if not is_taken_back(embargo, @now) {
+        @stories[slug] = PlainStory { topics: [topic], due, embargo: lifts_at(embargo, @now) }
+      }
+
+      ["file {slug.shown}", "AP", "{topic.tagged}", time_of(due)] + answers_for(embargo, @now)
     }
     :assign(slug, _) => @run_on_story("assign", slug, step)
     :edited(slug) => @run_on_story("edited", slug, step)
@@ -192,10 +195,12 @@ fn Model.answer(edit self, slug: Slug, step: Step) -> List<Text> {
       [time_of(due)]
     }
     :embargo(_, embargo, is_yes) => {
+      answers = answers_for(embargo, @now)
+      if is_taken_back(embargo, @now) { return answers }
       lifts = lifts_at(embargo, @now)
       is_cut_short = (lifts else 0) < (held_until else 0)
       if is_yes or not is_cut_short { story.embargo = lifts }
-      if is_cut_short { [answer_for(embargo), yes_or_no(is_yes)] } else { [answer_for(embargo)] }
+      if is_cut_short { answers + [yes_or_no(is_yes)] } else { answers }
     }
     :tag(_, first, second) => {
       for topic in [first, second] { story.topics.push_unique(topic) }
@@ -216,17 +221,25 @@ fn PlainStory.held_until(self, now: Hour) -> Int? {
 fn lifts_at(embargo: Embargo, now: Hour) -> Int? {
   match embargo {
     :no_embargo => none
-    :dated(hour) => hour
+    :dated(hour, _) => hour
     :undated(hour) => if hour > now { hour } else { hour + 24 }
   }
 }
 
-fn answer_for(embargo: Embargo) -> Text {
+// An embargo that has already lifted is questioned, and a no gives up the command.
+fn answers_for(embargo: Embargo, now: Hour) -> List<Text> {
   match embargo {
-    :no_embargo => "none"
-    :dated(hour) => "2027-03-0{1 + hour / 24} {time_of(hour)}"
-    :undated(hour) => time_of(hour)
+    :no_embargo => ["none"]
+    :dated(hour, is_meant) => {
+      typed = "2027-03-0{1 + hour / 24} {time_of(hour)}"
+      if hour <= now { [typed, yes_or_no(is_meant)] } else { [typed] }
+    }
+    :undated(hour) => [time_of(hour)]
   }
+}
+
+fn is_taken_back(embargo: Embargo, now: Hour) -> Bool {
+  embargo is :dated(hour, false) and hour <= now
 }
 
 fn time_of(hour: Int) -> Text { "{(hour % 24).zero_pad(2)}:00" }

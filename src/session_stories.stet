@@ -154,8 +154,18 @@ fn Session.ask_deadline(edit self) -> Moment {
   @dialog.ask("Deadline:", time_hint, typed => clock_in(@zone).parse_deadline(typed))
 }
 
-// A blank doesn't mean that there's no embargo, or a stray Enter would drop one.
+// An embargo that has already lifted holds nothing, and may have a mistyped date, so it takes a
+// yes.
 fn Session.ask_embargo(edit self) -> Moment? {
+  // Since it was typed, the clock has shown that it's still to come, or the slot has said yes to
+  // it.
+  claim if succeeds and result is some(lifts) {
+    (last Clock.now returned now
+        and now < lifts
+        and after dialog.Dialog.read_answer returned _ { Clock.now returned _ })
+      or is_confirmed_as_lifted(lifts)
+  }
+
   // The time was read as an embargo, and not as a deadline, which may be in the past.
   claim if succeeds and result is some(lifts) { last times.WallClock.parse_embargo returned lifts }
 
@@ -164,6 +174,28 @@ fn Session.ask_embargo(edit self) -> Moment? {
     last dialog.Dialog.read_answer returned typed and unicode.trim(typed).lower_ascii() == "none"
   }
 
+  loop {
+    lifts = try @read_embargo()
+    clock = clock_in(@zone)
+    if clock.now < lifts { return lifts }
+    question = "An embargo until {clock.show(lifts)} has already lifted. Is that right?"
+    if @dialog.confirm(question) { return lifts }
+
+    // Asking again would take a script's next command for the embargo.
+    if not @dialog.has_terminal { fail Mistake { message: "Nothing has changed." } }
+  }
+}
+
+// The slot has said yes, to a question that shows this time.
+spec fn is_confirmed_as_lifted(lifts: Moment) -> Bool {
+  last times.WallClock.show(_, moment) returned shown
+    and moment == lifts
+    and last dialog.Dialog.confirm(_, question) returned true
+    and question == "An embargo until {shown} has already lifted. Is that right?"
+}
+
+// A blank doesn't mean that there's no embargo, or a stray Enter would drop one.
+fn Session.read_embargo(edit self) -> Moment? {
   @dialog.ask<Moment?>("Embargo (a time, or none):", time_hint, typed => {
     if typed.lower_ascii() == "none" { return some(none) }
     some(some(try clock_in(@zone).parse_embargo(typed)))
