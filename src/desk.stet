@@ -71,6 +71,21 @@ pub type Desk {
       }
     }
   }
+  // Who edited a story, and who wrote its headline, only change when that step is taken again.
+  claim every method except [finish_editing] {
+    every id: Id<Story> {
+      if (old @stories).get(id) is some(was) and @stories.get(id) is some(now) {
+        now.edited_by == was.edited_by
+      }
+    }
+  }
+  claim every method except [write_headline] {
+    every id: Id<Story> {
+      if (old @stories).get(id) is some(was) and @stories.get(id) is some(now) {
+        now.headline_by == was.headline_by
+      }
+    }
+  }
   // A story only moves forward, one state at a time, unless it's sent back.
   claim every method except [send_back] {
     every id: Id<Story> {
@@ -108,6 +123,9 @@ spec fn leaves_others(was: Desk, now: Desk, id: Id<Story>) -> Bool {
         and now.assignments.owner_of(other) == was.assignments.owner_of(other))
   }
 }
+
+// The name of the editor who has the story.
+spec fn holder(desk: Desk, id: Id<Story>) -> Name? { desk.editors.at(try desk.editor_of(id)).name }
 
 // Why the desk refuses a change.
 pub type Refusal = slug_taken(Name) | already_joined(Name) | barred(Conflict) | no_editor
@@ -224,9 +242,11 @@ pub fn Desk.assign(edit self, id: Id<Story>, editor: Id<Editor>) {
 
 // Fails unless the story can step forward from this state. One that has lost its editor waits for
 // another, so that none goes out on the word of someone who turned out to have a conflict.
-pub fn Desk.check_step(self, id: Id<Story>, from: State) {
+// Returns the name of the editor who would take the step.
+pub fn Desk.check_step(self, id: Id<Story>, from: State) -> Name {
   @stories.at(id).check_state(from)
-  if @editor_of(id) is none { fail Refusal.no_editor }
+  editor = @editor_of(id) else fail Refusal.no_editor
+  @editors.at(editor).name
 }
 
 pub fn Desk.finish_editing(edit self, id: Id<Story>) {
@@ -235,10 +255,11 @@ pub fn Desk.finish_editing(edit self, id: Id<Story>) {
   claim succeeds
     == ((old @stories).at(id).state is :editing and (old self).editor_of(id) is not none)
   claim if succeeds { @stories.at(id).state is :headline } else { identical(self, old self) }
+  claim if succeeds { @stories.at(id).edited_by == holder(old self, id) }
   claim leaves_others(old self, self, id)
 
-  @check_step(id, :editing)
-  @stories.at(id).finish_editing()
+  editor = @check_step(id, :editing)
+  @stories.at(id).finish_editing(editor)
 }
 
 pub fn Desk.write_headline(edit self, id: Id<Story>, headline: Str) {
@@ -252,15 +273,16 @@ pub fn Desk.write_headline(edit self, id: Id<Story>, headline: Str) {
     identical(self, old self)
   }
 
+  claim if succeeds { @stories.at(id).headline_by == holder(old self, id) }
   claim leaves_others(old self, self, id)
 
-  @check_step(id, :headline)
-  @stories.at(id).write_headline(headline)
+  editor = @check_step(id, :headline)
+  @stories.at(id).write_headline(headline, editor)
 }
 
 // Fails as `release` would, so that nobody is asked to confirm a release that can't happen.
 pub fn Desk.check_release(self, id: Id<Story>, now: Moment) {
-  @check_step(id, :ready)
+  _ = @check_step(id, :ready)
   @stories.at(id).check_release(now)
 }
 

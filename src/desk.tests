@@ -99,6 +99,26 @@ test "a story that's sent back keeps its editor, until it's filed again" {
   expect desk.editor_of(budget) is none
 }
 
+test "a story remembers who last edited it, and who last wrote its headline" {
+  var desk = Desk()
+  ann = desk.add_editor(name("ann"))
+  bo = desk.add_editor(name("bo"))
+  budget = desk.add_story(story_about("budget", ["taxes"]))
+  desk.assign(budget, ann)
+  desk.finish_editing(budget)
+  desk.assign(budget, bo)
+  desk.write_headline(budget, "Taxes rise")
+  for note in ["too long", "check the sum", "needs a source"] { desk.send_back(budget, note) }
+  _ = desk.remove_editor(ann)
+  expect desk.stories.at(budget).edited_by == name("ann")
+  expect desk.stories.at(budget).headline_by == name("bo")
+
+  desk.assign(budget, desk.add_editor(name("cy")))
+  desk.finish_editing(budget)
+  expect desk.stories.at(budget).edited_by == name("cy")
+  expect desk.stories.at(budget).headline_by == name("bo")
+}
+
 test "a new subject takes a story from an editor who has a conflict with it" {
   var desk = Desk()
   ann = desk.add_editor(name("ann"))

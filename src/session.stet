@@ -30,12 +30,14 @@ pub type Session { pub readonly desk: Desk, zone: Zone, dialog: Dialog, is_close
     }
   }
 
-// Each difference comes from a call that main.stet has rules for.
+// Each difference comes from a call that main.stet or the desk has rules for.
 spec fn is_accounted_for(was: Story, now: Story) -> Bool {
   moved = Int(now.state) - Int(was.state)
   (moved == 0 or moved == 1 or (moved == -1 and desk.Desk.send_back called))
     and (now.embargo == was.embargo or desk.Desk.set_embargo called)
     and (now.released_at == was.released_at or desk.Desk.release called)
+    and (now.edited_by == was.edited_by or desk.Desk.finish_editing called)
+    and (now.headline_by == was.headline_by or desk.Desk.write_headline called)
     and every subject in was.subjects { now.subjects.has(subject) }
 }
 

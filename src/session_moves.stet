@@ -31,7 +31,7 @@ fn Session.finish_editing(edit self, id: Id<Story>) -> Text {
 }
 
 fn Session.write_headline(edit self, id: Id<Story>) -> Text {
-  @desk.check_step(id, :headline)
+  _ = @desk.check_step(id, :headline)
   headline = @ask_text("Headline for {@desk.stories.at(id).slug}:")
   @desk.write_headline(id, headline)
   views.position(@desk, id)

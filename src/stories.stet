@@ -17,6 +17,10 @@ pub type Story {
   pub readonly headline: Text? = none,
   pub readonly send_backs: List<SendBack> = [],
   pub readonly released_at: Moment? = none,
+  // Who had the story at its latest edit and its latest headline. Older versions didn't record
+  // them.
+  pub readonly edited_by: Name? = none,
+  pub readonly headline_by: Name? = none,
 }
   claim (@state is :released) == (@released_at is not none)
   // No story is released before its embargo lifts.
@@ -75,14 +79,16 @@ pub fn Story.start_editing(edit self) {
   @state = :editing
 }
 
-pub fn Story.finish_editing(edit self) {
+pub fn Story.finish_editing(edit self, editor: Name) {
   @check_state(:editing)
+  @edited_by = editor
   @state = :headline
 }
 
-pub fn Story.write_headline(edit self, headline: Str) {
+pub fn Story.write_headline(edit self, headline: Str, editor: Name) {
   @check_state(:headline)
   @headline = headline
+  @headline_by = editor
   @state = :ready
 }
 

@@ -5,8 +5,8 @@ pub fn at(minute: Int) -> Moment { Moment.epoch() + 1m * minute }
 fn story_in(state: State, embargo: Moment? = none) -> Story {
   var story = Story(name("budget"), "AP", [name("taxes")], at(60), embargo)
   if Int(state) >= 1 { story.start_editing() }
-  if Int(state) >= 2 { story.finish_editing() }
-  if Int(state) >= 3 { story.write_headline("Taxes rise") }
+  if Int(state) >= 2 { story.finish_editing(name("ann")) }
+  if Int(state) >= 3 { story.write_headline("Taxes rise", name("bo")) }
   if Int(state) >= 4 { story.release(at(50)) }
   story
 }
@@ -20,8 +20,14 @@ test "a step can't be skipped or repeated" {
   state = each(State.all)
   var story = story_in(state)
   if state is not :filed { expect story.start_editing() fails :wrong_state(_) }
-  if state is not :editing { expect story.finish_editing() fails :wrong_state(_) }
-  if state is not :headline { expect story.write_headline("Again") fails :wrong_state(_) }
+  if state is not :editing {
+    expect story.finish_editing(name("cy")) fails :wrong_state(_)
+  }
+
+  if state is not :headline {
+    expect story.write_headline("Again", name("cy")) fails :wrong_state(_)
+  }
+
   if state is not :ready { expect story.release(at(50)) fails :wrong_state(_) }
   expect story == story_in(state)
 }
