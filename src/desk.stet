@@ -153,7 +153,14 @@ pub fn Desk.conflicts_of(self, editor: Name) -> List<Name> {
 
 // Returns a conflict that bars this editor from this story, if there is one.
 pub fn Desk.conflict_between(self, editor: Id<Editor>, id: Id<Story>) -> Conflict? {
-  try @conflicts.first_where(conflict => conflict.bars(@editors.at(editor), @stories.at(id)))
+  @first_conflict(@editors.at(editor), @stories.at(id))
+}
+
+// Returns the first conflict to be declared between the story and this editor, who may have left.
+pub fn Desk.first_conflict(self, editor: Editor, story: Story) -> Conflict? {
+  claim (result is none) == is_impartial(editor, story, @conflicts)
+
+  try @conflicts.first_where(conflict => conflict.bars(editor, story))
 }
 
 pub fn Desk.add_story(edit self, take story: Story) -> Id<Story> {

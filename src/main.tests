@@ -511,6 +511,42 @@ test "a new subject can cost a story its editor" with scenarios {
   with_desk(() => expect_dialog(transcript, after: evening() + "assign storm\nann\n"))
 }
 
+test "a card cautions about a conflicted editor's work until it's done again" with scenarios {
+  edited = "Caution   Edited by ann, who has a conflict with acme.\n"
+  headline = "Caution   Headline by ann, who has a conflict with acme.\n"
+  setup = "join Ann\njoin Bo\n"
+    + filing("merger", "acme", "23:30")
+    + "assign merger\nann\nedited merger\nheadline merger\nBig news\n"
+    + "conflict ann\nacme\nassign merger\nbo\n"
+  with_late_desk(() => {
+    app = start_command("")
+    asked = "Headline  Big news\n{edited}{headline}Release merger? [y/N]"
+    exchange(app, "{setup}release merger\n", asked)
+    exchange(app, "n\nback merger\nToo kind\n", "merger is waiting for its headline (bo).")
+    exchange(app, "find merger\n", "Note      Too kind\n{edited}{headline}".trim_end())
+    exchange(app, "headline merger\nNews\nfind merger\n", "Note      Too kind\n{edited}".trim_end())
+    exchange(app, "back merger\nAgain\nback merger\nAll of it\n", "merger is being edited (bo).")
+    exchange(app, "edited merger\nheadline merger\nNews\nfind merger\n", "Note      All of it")
+  })
+}
+
+test "a caution outlasts leaving and a restart, and doesn't stop a release" with scenarios {
+  setup = "join Ann\njoin Bo\n"
+    + filing("merger", "banks", "23:30")
+    + "assign merger\nann\nedited merger\nassign merger\nbo\nheadline merger\nBig news\n"
+    + "conflict ann\nAcme, Zenith\nleave ann\n"
+  caution = "Caution   Edited by ann, who has a conflict with acme."
+  with_late_desk(() => {
+    _ = run_command("", input: setup)
+    app = start_command("")
+    exchange(app, "find merger\n", "Headline  Big news")
+    exchange(app, "tag merger\nzenith, acme\n", "merger is about: banks, zenith, acme.")
+    exchange(app, "find merger\n", "Editor    bo\nHeadline  Big news\n{caution}")
+    exchange(app, "release merger\ny\n", "merger has been released.")
+    exchange(app, "find merger\n", "Released  Thu 23:00\n{caution}")
+  })
+}
+
 test "a conflict holds though the subject or the editor is punctuated differently" with scenarios {
   transcript = """
     > assign bank
@@ -819,6 +855,22 @@ test "an older file opens, without an editor whose conflict had other accents" w
       stdout: "No: that story needs an editor first.\n",
       stderr: "copydesk: josé has a conflict with nestlé. cocoa needs another editor.\n",
     }
+  })
+}
+
+test "the steps in an older file have no record, and give no caution" with scenarios {
+  with_desk(() => {
+    _ = run_command("", input: "join bo\n")
+    write_file(
+      "data/desk.json",
+      """
+        \{"editors": ["ann"], "conflicts": [], "stories": [\{"editor": "ann", "story": \{
+        "slug": "merger", "source": "AP", "subjects": ["acme"], "deadline": "2027-03-01T14:30:00Z",
+        "state": "ready", "headline": "Big news", "send_backs": []}}]}
+        """,
+    )
+    result = run_command("", input: "conflict ann\nacme\nfind merger\n")
+    expect result.stdout.ends_with("Editor    -\nHeadline  Big news\n")
   })
 }
 

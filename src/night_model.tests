@@ -64,6 +64,8 @@ data PlainStory {
   headline: Words? = none,
   notes: List<(Place, Words)> = [],
   released: Int? = none,
+  edited_by: Person? = none,
+  headline_by: Person? = none,
 }
 
 pub type Model {
@@ -169,11 +171,13 @@ fn Model.answer(edit self, slug: Slug, step: Step) -> List<Text> {
     }
     :edited(_) if story.place is :editing and story.editor is not none => {
       story.place = :headline
+      story.edited_by = story.editor
       []
     }
     :headline(_, words) if story.place is :headline and story.editor is not none => {
       story.place = :ready
       story.headline = words
+      story.headline_by = story.editor
       ["{words.typed}"]
     }
     :release(_, is_yes) if story.place is :ready and story.editor is not none => {
@@ -255,7 +259,7 @@ pub fn Model.survey(self) -> List<Text> {
 
 // Returns the lines that the survey should print, with one space between words.
 pub fn Model.report(self) -> List<Text> {
-  @by_deadline().flat_map(((slug, story)) => card(slug, story))
+  @by_deadline().flat_map(((slug, story)) => card(slug, story) + @cautions(story))
     + @story_list()
     + @editor_list()
     + @menu()
@@ -284,6 +288,17 @@ fn card(slug: Slug, story: PlainStory) -> List<Text> {
   if story.headline is some(words) { shown.push("Headline {words.typed}") }
   for (_, words) in story.notes { shown.push("Note {words.typed}") }
   if story.released is some(hour) { shown.push("Released {day_and_time(hour)}") }
+  shown
+}
+
+fn Model.cautions(self, story: PlainStory) -> List<Text> {
+  var shown = List<Text>()
+  for (step, who) in [("Edited", story.edited_by), ("Headline", story.headline_by)] {
+    person = who else continue
+    topic = @conflicts_of(person).filter(one => story.topics.has(one)).first() else continue
+    shown.push("Caution {step} by {person.shown}, who has a conflict with {topic.barred}.")
+  }
+
   shown
 }
 

@@ -39,6 +39,13 @@ fn warnings(story: Story, clock: WallClock) -> List<Text> {
 }
 
 pub fn story_card(desk: Desk, id: Id<Story>, clock: WallClock) -> Text {
+  // Whatever its state, the card cautions about each recorded step by someone with a conflict.
+  spec shown = desk.stories.at(id)
+  claim last unicode.format_table(laid_out, _) returned card
+    and card == result
+    and cautions_about(laid_out, "Edited", shown.edited_by, desk, shown)
+    and cautions_about(laid_out, "Headline", shown.headline_by, desk, shown)
+
   story = desk.stories.at(id)
   var rows: List<List<Text>> = [
     ["Slug", "{story.slug}"],
@@ -52,7 +59,30 @@ pub fn story_card(desk: Desk, id: Id<Story>, clock: WallClock) -> Text {
   if story.headline is some(headline) { rows.push(["Headline", headline]) }
   for send_back in story.send_backs { rows.push(["Note", send_back.note]) }
   if story.released_at is some(released) { rows.push(["Released", clock.show(released)]) }
+  if caution("Edited", story.edited_by, desk, story) is some(row) { rows.push(row) }
+  if caution("Headline", story.headline_by, desk, story) is some(row) { rows.push(row) }
   unicode.format_table(rows, [])
+}
+
+spec fn cautions_about(
+  rows: [List<Text>],
+  step: Str,
+  who: Name?,
+  desk: Desk,
+  story: Story,
+) -> Bool {
+  if who is some(name) and desk.first_conflict(Editor { name }, story) is some(conflict) {
+    any row in rows {
+      row == ["Caution", "{step} by {name}, who has a conflict with {conflict.subject}."]
+    }
+  }
+}
+
+// Returns a row for the card, if whoever took this step has a conflict with the story.
+fn caution(step: Str, who: Name?, desk: Desk, story: Story) -> List<Text>? {
+  name = try who
+  conflict = try desk.first_conflict(Editor { name }, story)
+  ["Caution", "{step} by {name}, who has a conflict with {conflict.subject}."]
 }
 
 fn editor_or_dash(desk: Desk, id: Id<Story>) -> Text {
