@@ -189,6 +189,10 @@ pub fn Desk.add_editor(edit self, name: Name) -> Id<Editor> {
 // Returns the stories that the editor had. Each keeps its state, and needs another editor.
 pub fn Desk.remove_editor(edit self, editor: Id<Editor>) -> List<Id<Story>> {
   claim not @editors.has(editor)
+  claim every other: Id<Editor> {
+    other == editor or @editors.get(other) == (old @editors).get(other)
+  }
+
   claim identical(@stories, old @stories)
   claim every id: Id<Story> {
     @editor_of(id)
@@ -203,6 +207,7 @@ pub fn Desk.remove_editor(edit self, editor: Id<Editor>) -> List<Id<Story>> {
 // Takes the editor off their stories on this subject, and returns those. Each keeps its state.
 pub fn Desk.declare(edit self, conflict: Conflict) -> List<Id<Story>> {
   claim @conflicts.has(conflict)
+  claim every one in @conflicts { one == conflict or (old @conflicts).has(one) }
   claim identical(@stories, old @stories)
 
   // Nobody loses a story that they may still have.
