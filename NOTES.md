@@ -22,7 +22,8 @@ None.
 - Where the clocks change, an embargo takes the later reading of a time, and a deadline the earlier.
   With no date, a time that they have already jumped over is the next day's.
 - An embargo at or before the present moment is questioned as soon as it's typed. After a no, a
-  terminal asks for the embargo again, and plain lines give up the command. Deadlines aren't questioned.
+  terminal asks for the embargo again, and plain lines give up the command. Deadlines aren't
+  questioned, and nor is an embargo that lifts while the question about cutting one short is open.
 - An embargo can move until the release. Cutting short one that's in force takes a yes of its own.
 - An embargoed story can be edited and given its headline. Only its release waits.
 - A release is final, so a released story can't be sent back.
@@ -40,7 +41,8 @@ None.
 - While either of those two has a conflict with one of the story's subjects, its card ends with a
   caution, the edit's first. It names the conflict that was declared first, and doesn't stop a release.
 - Editors whose names differ only in spacing, punctuation or accents on Latin letters can both be on
-  the desk, and share their conflicts. A subject that both have declared is listed once.
+  the desk, and share their conflicts. A subject that both have declared is listed once. A line that
+  bars either of them gives the name that the conflict was declared under.
 - If an older saved desk gives a story to an editor whose conflict is only punctuated or accented
   differently, the editor is taken off it as the desk opens, with a line on standard error.
 - A story needs a source, a subject, a deadline, and an embargo or the word `none`.

@@ -154,11 +154,9 @@ fn Session.ask_deadline(edit self) -> Moment {
   @dialog.ask("Deadline:", time_hint, typed => clock_in(@zone).parse_deadline(typed))
 }
 
-// An embargo that has already lifted holds nothing, and may have a mistyped date, so it takes a
-// yes.
+// An embargo that has already lifted may have a mistyped date, so it takes a yes.
 fn Session.ask_embargo(edit self) -> Moment? {
-  // Since it was typed, the clock has shown that it's still to come, or the slot has said yes to
-  // it.
+  // It's still to come, by the clock as read after it was typed, or the slot has said yes to it.
   claim if succeeds and result is some(lifts) {
     (last Clock.now returned now
         and now < lifts
