@@ -5,7 +5,7 @@ None.
 
 ## Rules that must always hold
 1. No story is released before its embargo lifts, and cutting an embargo short takes a yes.
-2. No editor has a story on a subject that they have declared a conflict with.
+2. No editor has a story on a subject that one of their conflicts reaches.
 3. A story has at most one editor, and that editor is on the desk.
 4. A story only moves forward, one state at a time. A send-back returns it exactly one.
 5. No story is released unless the slot has been shown that story, and has confirmed it.
@@ -15,6 +15,8 @@ None.
 9. No story is given an embargo that has already lifted without a yes.
 10. A card always cautions when the story's recorded edit or headline is by someone with a conflict.
 11. `conflict` and `leave` only act on the editor whose whole name was typed.
+12. An editor is only barred from a story that one of their conflicts reaches.
+13. A link is only removed after a yes to a question that names both its subjects.
 
 ## Other rules
 - An embargo with no date is the next time that the clock shows it, so it never starts out lifted. A
@@ -29,17 +31,32 @@ None.
 - A release is final, so a released story can't be sent back.
 - Subjects are the same if they have the same letters and digits, whatever the case, spacing,
   punctuation and accents on Latin letters. One that's only part of another is a different subject, so
-  a conflict with `school-board` doesn't bar `county-school-board`.
+  a conflict with `school-board` doesn't bar `county-school-board` unless they're linked.
+- A line that bars or cautions names the first conflict declared that reaches the story, once all of
+  the command's subjects or links are in. Unless the story has that subject, in any spelling, the line
+  adds the story's first subject that the conflict reaches.
+- Links outlast stories and editors, and may form loops. Repeating one, in any spelling or with `same`
+  the other way round, changes nothing. Linking a subject to itself refuses the whole command.
+- A command's SUBJECT, and the answer to `Unlink from:`, are one whole subject. A list is refused.
+- `unlink` removes every direct link between the two subjects, and nobody gets a story back. Before it
+  asks, it has a line for each conflict that would reach less, even an absent editor's, in the order
+  declared. A conflict that was declared in two spellings of its subject has one line.
+- Those lines and `subjects` list names in name order, and show a subject by the first of its spellings
+  on the desk. Replies and questions show it as it was just typed.
+- Two subjects are near if a run of whole words in one is the same subject as the other. A story's
+  subject has the words that it was tagged with, and a reached one those of any spelling on the desk.
+- Each offered editor with a near miss gets one warning, under their own name and in name order. It
+  has their first such conflict, and the story's first subject for it.
 - A comma or a semicolon always ends a subject. A subject, slug or name with a tab or a line break
   inside it is refused, since a pasted list could be one or several.
 - No command withdraws a conflict. It outlasts an editor's leaving, and bars them when they join
   again. `Ann` and `Ann Lee` are two people.
-- If a conflict turns up on a story that an editor already has, they're taken off it at once. It keeps
-  its state, and can't move forward until it has another editor.
+- If a new conflict, subject or link bars an editor from a story that they have, they're taken off it
+  at once. It keeps its state, and can't move forward until it has another editor.
 - A story remembers who had it at its latest `edited`, and at its latest `headline`. Send-backs,
   reassignment, leaving and restarts don't erase that. Steps that an older version took have no record.
-- While either of those two has a conflict with one of the story's subjects, its card ends with a
-  caution, the edit's first. It names the conflict that was declared first, and doesn't stop a release.
+- While either of those two has a conflict that reaches the story, its card ends with a caution, the
+  edit's first. It doesn't stop a release.
 - Editors whose names differ only in spacing, punctuation or accents on Latin letters can both be on
   the desk, and share their conflicts. A subject that both have declared is listed once. A line that
   bars either of them gives the name that the conflict was declared under.
@@ -61,4 +78,5 @@ None.
 - Only one run at a time can have a desk open. A damaged file or a failed save stops the program with
   exit code 1, and a damaged file is left as it is. So is a file that something else has changed while
   the desk was open: the next change isn't saved, and stops the program. A missing file is written again.
-- A hand edit that leaves a valid desk is trusted, even one that deletes an embargo.
+- A hand edit that leaves a valid desk is trusted, even one that deletes an embargo or a link. One that
+  adds a link which bars an editor from a story that they have is damage.
