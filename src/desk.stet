@@ -354,16 +354,20 @@ pub fn Desk.set_embargo(edit self, id: Id<Story>, embargo: Moment?) {
   @stories.at(id).set_embargo(embargo)
 }
 
-// If the story's editor has a conflict with the subject, takes them off it and returns the
-// conflict.
-pub fn Desk.add_subject(edit self, id: Id<Story>, subject: Name) -> Conflict? {
+// If the story's editor now has a conflict with it, takes them off it and returns the conflict.
+pub fn Desk.add_subjects(edit self, id: Id<Story>, subjects: [Name]) -> Conflict? {
   require @stories.has(id)
 
   claim succeeds == ((old @stories).at(id).state is not :released)
-  claim if succeeds { @stories.at(id).subjects.has(subject) } else { identical(self, old self) }
+  claim if succeeds {
+    every subject in subjects { @stories.at(id).subjects.has(subject) }
+  } else {
+    identical(self, old self)
+  }
+
   claim leaves_others(old self, self, id)
 
-  @stories.at(id).add_subject(subject)
+  @stories.at(id).add_subjects(subjects)
   editor = try @assignments.owner_of(id)
   conflict = try @conflicts.first_where(one => one.bars(@editors.at(editor), @stories.at(id)))
   _ = @assignments.remove_member(id)

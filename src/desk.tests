@@ -125,8 +125,8 @@ test "a new subject takes a story from an editor who has a conflict with it" {
   _ = desk.declare(conflict("ann", "schools"))
   budget = desk.add_story(story_about("budget", ["taxes"]))
   desk.assign(budget, ann)
-  expect desk.add_subject(budget, name("parks")) is none and desk.editor_of(budget) == ann
-  expect desk.add_subject(budget, name("schools")) == conflict("ann", "schools")
+  expect desk.add_subjects(budget, [name("parks")]) is none and desk.editor_of(budget) == ann
+  expect desk.add_subjects(budget, [name("schools")]) == conflict("ann", "schools")
   expect desk.editor_of(budget) is none
 }
 
@@ -161,10 +161,10 @@ fn is_barred(declared: Conflict, editor_name: Str, subject: Str) -> Bool {
   editor = desk.add_editor(name(editor_name))
   bank = desk.add_story(story_about("bank", ["money"]))
   if last_to_come is not :declaration { _ = desk.declare(declared) }
-  if last_to_come is not :subject { _ = desk.add_subject(bank, name(subject)) }
+  if last_to_come is not :subject { _ = desk.add_subjects(bank, [name(subject)]) }
   desk.assign(bank, editor) catch Refusal(_) {}
   if last_to_come is :declaration { _ = desk.declare(declared) }
-  if last_to_come is :subject { _ = desk.add_subject(bank, name(subject)) }
+  if last_to_come is :subject { _ = desk.add_subjects(bank, [name(subject)]) }
   desk.editor_of(bank) is none
 }
 

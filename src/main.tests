@@ -511,6 +511,21 @@ test "a new subject can cost a story its editor" with scenarios {
   with_desk(() => expect_dialog(transcript, after: evening() + "assign storm\nann\n"))
 }
 
+test "a tag with several barred subjects names the conflict that was declared first"
+    with scenarios {
+  transcript = """
+    > tag storm
+    storm is being edited (ann).
+    Subjects:
+    > roads, school board
+    storm is about: weather, roads, school-board.
+    ann has a conflict with school-board.
+    storm needs another editor.
+    """
+  setup = evening() + "conflict ann\nroads\nassign storm\nann\n"
+  with_desk(() => expect_dialog(transcript, after: setup))
+}
+
 test "a card cautions about a conflicted editor's work until it's done again" with scenarios {
   edited = "Caution   Edited by ann, who has a conflict with acme.\n"
   headline = "Caution   Headline by ann, who has a conflict with acme.\n"

@@ -85,11 +85,10 @@ fn Session.add_subjects(edit self, id: Id<Story>) -> Text {
   }
 
   slug = @begin_change(id)
-  var lost_editor = ""
-  for subject in @ask_subjects() {
-    if @desk.add_subject(id, subject) is some(conflict) {
-      lost_editor = "\n{views.barred(conflict)}{views.freed_lines(@desk, [id])}"
-    }
+  subjects = @ask_subjects()
+  lost_editor = match @desk.add_subjects(id, subjects) {
+    some(conflict) => "\n{views.barred(conflict)}{views.freed_lines(@desk, [id])}"
+    none => ""
   }
 
   "{slug} is about: {names.join(@desk.stories.at(id).subjects)}.{lost_editor}"

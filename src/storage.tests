@@ -137,7 +137,7 @@ fn take_step(edit desk: Desk, step: Step) {
       }
     }
     :back(slug) => desk.send_back(id_of(desk, slug), "again")
-    :tag(slug, topic) => _ = desk.add_subject(id_of(desk, slug), name(topic.name))
+    :tag(slug, topic) => _ = desk.add_subjects(id_of(desk, slug), [name(topic.name)])
     :embargo(slug, embargo) => desk.set_embargo(id_of(desk, slug), embargo.map(m => at(m)))
     :spike(slug) => desk.remove_story(id_of(desk, slug))
     :join_or_leave(person) => match desk.find_editor(name(person.name)) {

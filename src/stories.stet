@@ -113,7 +113,7 @@ pub fn Story.set_embargo(edit self, embargo: Moment?) {
   @embargo = embargo
 }
 
-pub fn Story.add_subject(edit self, subject: Name) {
+pub fn Story.add_subjects(edit self, subjects: [Name]) {
   @check_unreleased()
-  @subjects.push_unique(subject)
+  for subject in subjects { @subjects.push_unique(subject) }
 }
