@@ -5,7 +5,7 @@ import unicode
 
 // `letters` is the spelling with nothing between or inside its words, as in schoolboard, and with
 // no accents on its Latin letters.
-pub type Name { pub readonly spelling: Text, letters: Text }
+pub type Name { pub readonly spelling: Text, pub readonly letters: Text }
 
 pub Name is Ordered
 

@@ -1,0 +1,67 @@
+// The links between subjects, and how far a conflict reaches along them. A subject may have several
+// spellings, so the search goes by its letters.
+import graph
+import ./names { Name }
+
+pub table Relation | phrase: Str   | question: Str {
+  under            | "under"       | "Under:"
+  same             | "the same as" | "Same as:"
+}
+
+// `subject` is under `other`, or is the same as it.
+pub data Link { subject: Name, relation: Relation, other: Name }
+  where not subject.is_like(other), "a subject can't be linked to itself"
+
+// Whether a conflict that reaches `from` goes straight on to `to`. It never goes up an `under`.
+pub spec fn carries(link: Link, from: Str, to: Str) -> Bool {
+  (link.other.letters == from and link.subject.letters == to)
+    or (link.relation is :same and link.subject.letters == from and link.other.letters == to)
+}
+
+spec fn reaches_within(links: [Link], from: Str, to: Str, steps: Int) -> Bool {
+  decreases steps
+
+  from == to
+    or (steps > 0 and any link in links {
+      any via in [link.subject, link.other] {
+        carries(link, via.letters, to) and reaches_within(links, from, via.letters, steps - 1)
+      }
+    })
+}
+
+spec data Steps { count: Int }
+
+// A conflict reaches its own subject, and any that's under or the same as one that it reaches,
+// however long the chain.
+pub spec fn reaches(links: [Link], from: Str, to: Str) -> Bool {
+  any steps: Steps { reaches_within(links, from, to, steps.count) }
+}
+
+// Whether the two links say the same thing, however they were typed.
+pub fn Link.is_like(self, link: Link) -> Bool {
+  @relation == link.relation
+    and ((@subject.is_like(link.subject) and @other.is_like(link.other))
+      or (@relation is :same and @subject.is_like(link.other) and @other.is_like(link.subject)))
+}
+
+// `onward` gives the subjects that each one passes a conflict straight on to.
+pub type Links { pub readonly all: List<Link> = [], onward: Map<Text, List<Text>> = Map() }
+
+pub fn Links.new() -> Links { Links {} }
+
+// A link that's already there changes nothing.
+pub fn Links.add(edit self, link: Link) {
+  if @all.any(known => known.is_like(link)) { return }
+  @all.push(link)
+  @onward.get_or_insert(link.other.letters, []).push(link.subject.letters)
+  if link.relation is :same {
+    @onward.get_or_insert(link.subject.letters, []).push(link.other.letters)
+  }
+}
+
+// Returns the letters of each subject that a conflict with this one reaches.
+pub fn Links.reach(self, subject: Name) -> Set<Text> {
+  claim every to: Text { result.has(to) == reaches(@all, subject.letters, to) }
+
+  graph.reachable([subject.letters], from => @onward.get(from) else [])
+}
