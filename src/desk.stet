@@ -1,5 +1,6 @@
 // The stories, the editors, and who has which story. Every change goes through a method here.
 import idmap { Groups, Id, IdMap }
+import ./links { Link, Links, reaches }
 import ./names { Name }
 import ./stories { State, Story }
 
@@ -9,23 +10,42 @@ pub data Editor { name: Name }
 // leaves the desk and joins again.
 pub data Conflict { editor: Name, subject: Name }
 
-fn Conflict.bars(self, editor: Editor, story: Story) -> Bool {
-  @editor.is_like(editor.name) and story.subjects.any(subject => @subject.is_like(subject))
+// Why an editor can't have a story. Unless the story has the conflict's own subject, `covered` is
+// its first subject that the conflict reaches.
+pub data Bar { conflict: Conflict, covered: Name? = none }
+
+// `reach` is all that the conflict reaches.
+fn Conflict.bar_from(self, story: Story, reach: Set<Text>) -> Bar? {
+  reached = try story.subjects.first_where(subject => reach.has(subject.letters))
+  is_tagged = story.subjects.any(subject => @subject.is_like(subject))
+  Bar { conflict: self, covered: if is_tagged { none } else { reached } }
+}
+
+fn first_bar(editor: Editor, story: Story, conflicts: [Conflict], links: Links) -> Bar? {
+  claim (result is none) == is_impartial(editor, story, conflicts, links)
+
+  for conflict in conflicts {
+    if not conflict.editor.is_like(editor.name) { continue }
+    if conflict.bar_from(story, links.reach(conflict.subject)) is some(bar) { return bar }
+  }
+
+  none
 }
 
 pub type Desk {
   pub readonly stories: IdMap<Story> = IdMap.new(),
   pub readonly editors: IdMap<Editor> = IdMap.new(),
   pub readonly conflicts: List<Conflict> = [],
+  pub readonly links: Links = Links(),
   // Groups gives a story at most one editor.
   assignments: Groups<Editor, Story> = Groups.new(),
 }
   // Every assignment finds its story, and an editor who is on the desk.
   claim @assignments.joins(@editors, @stories)
-  // No editor has a story on a subject that they have declared a conflict with.
+  // No editor has a story on a subject that one of their conflicts reaches.
   claim every id: Id<Story> {
     if @assignments.owner_of(id) is some(editor) {
-      is_impartial(@editors.at(editor), @stories.at(id), @conflicts)
+      is_impartial(@editors.at(editor), @stories.at(id), @conflicts, @links)
     }
   }
   // A slug names one story, so the slot can tell which one a question is about.
@@ -107,10 +127,24 @@ pub type Desk {
     every conflict in old @conflicts { @conflicts.has(conflict) }
   }
 
-spec fn is_impartial(editor: Editor, story: Story, conflicts: [Conflict]) -> Bool {
-  every conflict in conflicts {
-    every subject in story.subjects {
-      not (conflict.editor.is_like(editor.name) and conflict.subject.is_like(subject))
+spec fn is_impartial(editor: Editor, story: Story, conflicts: [Conflict], links: Links) -> Bool {
+  every conflict in conflicts { not bars(conflict, editor, story, links) }
+}
+
+spec fn bars(conflict: Conflict, editor: Editor, story: Story, links: Links) -> Bool {
+  conflict.editor.is_like(editor.name) and any subject in story.subjects {
+    reaches(links.all, conflict.subject.letters, subject.letters)
+  }
+}
+
+// Nobody has lost a story that they may still have.
+spec fn only_frees_barred(was: Desk, now: Desk) -> Bool {
+  every id: Id<Story> {
+    if was.editor_of(id) is some(editor)
+        and now.editors.get(editor) is some(who)
+        and now.stories.get(id) is some(story)
+        and is_impartial(who, story, now.conflicts, now.links) {
+      now.editor_of(id) == editor
     }
   }
 }
@@ -128,7 +162,7 @@ spec fn leaves_others(was: Desk, now: Desk, id: Id<Story>) -> Bool {
 spec fn holder(desk: Desk, id: Id<Story>) -> Name? { desk.editors.at(try desk.editor_of(id)).name }
 
 // Why the desk refuses a change.
-pub type Refusal = slug_taken(Name) | already_joined(Name) | barred(Conflict) | no_editor
+pub type Refusal = slug_taken(Name) | already_joined(Name) | barred(Bar) | no_editor
 
 pub fn Desk.new() -> Desk { Desk {} }
 
@@ -151,16 +185,16 @@ pub fn Desk.conflicts_of(self, editor: Name) -> List<Name> {
   Set.of(declared.map(conflict => conflict.subject)).keys()
 }
 
-// Returns a conflict that bars this editor from this story, if there is one.
-pub fn Desk.conflict_between(self, editor: Id<Editor>, id: Id<Story>) -> Conflict? {
+// Returns what bars this editor from this story, if anything does.
+pub fn Desk.conflict_between(self, editor: Id<Editor>, id: Id<Story>) -> Bar? {
   @first_conflict(@editors.at(editor), @stories.at(id))
 }
 
-// Returns the first conflict to be declared between the story and this editor, who may have left.
-pub fn Desk.first_conflict(self, editor: Editor, story: Story) -> Conflict? {
-  claim (result is none) == is_impartial(editor, story, @conflicts)
+// Finds the first conflict declared that reaches the story. The editor may have left.
+pub fn Desk.first_conflict(self, editor: Editor, story: Story) -> Bar? {
+  claim (result is none) == is_impartial(editor, story, @conflicts, @links)
 
-  try @conflicts.first_where(conflict => conflict.bars(editor, story))
+  first_bar(editor, story, @conflicts, @links)
 }
 
 pub fn Desk.add_story(edit self, take story: Story) -> Id<Story> {
@@ -204,34 +238,49 @@ pub fn Desk.remove_editor(edit self, editor: Id<Editor>) -> List<Id<Story>> {
   freed
 }
 
-// Takes the editor off their stories on this subject, and returns those. Each keeps its state.
+// Takes the editor off their stories that the conflict reaches, and returns those. Each keeps its
+// state.
 pub fn Desk.declare(edit self, conflict: Conflict) -> List<Id<Story>> {
   claim @conflicts.has(conflict)
   claim every one in @conflicts { one == conflict or (old @conflicts).has(one) }
   claim identical(@stories, old @stories)
+  claim only_frees_barred(old self, self)
 
-  // Nobody loses a story that they may still have.
-  claim every id: Id<Story> {
-    if (old self).editor_of(id) is some(editor)
-        and is_impartial(@editors.at(editor), @stories.at(id), @conflicts) {
-      @editor_of(id) == editor
-    }
-  }
-
-  freed = @stories.ids().filter(id => {
-    @editor_of(id) is some(editor) and conflict.bars(@editors.at(editor), @stories.at(id))
-  })
-
-  for done, id in freed {
-    invariant every other: Id<Story> {
-      @assignments.owner_of(other)
-        == if freed[..done].has(other) { none } else { (old @assignments).owner_of(other) }
-    }
-
-    _ = @assignments.remove_member(id)
-  }
-
+  reach = @links.reach(conflict.subject)
+  freed = @free_stories(conflict, reach)
   @conflicts.push_unique(conflict)
+  freed.map(((id, _)) => id)
+}
+
+// Takes editors off the stories that the links bar them from, and returns those, each with the
+// first conflict declared that reaches it.
+pub fn Desk.link(edit self, given: [Link]) -> List<(Id<Story>, Bar)> {
+  claim every link in given { @links.all.any(known => known.is_like(link)) }
+  claim every link in @links.all { given.has(link) or (old @links).all.has(link) }
+  claim identical(@stories, old @stories)
+  claim only_frees_barred(old self, self)
+
+  var links = copy @links, freed = List<(Id<Story>, Bar)>()
+  for link in given { links.add(link) }
+  for conflict in copy @conflicts {
+    freed.append(@free_stories(conflict, links.reach(conflict.subject)))
+  }
+
+  @links = links
+  freed
+}
+
+// Takes the conflict's editor off each story that has a subject in `reach`, and returns those.
+fn Desk.free_stories(edit self, conflict: Conflict, reach: Set<Text>) -> List<(Id<Story>, Bar)> {
+  var freed = List<(Id<Story>, Bar)>()
+  for id in @stories.ids() {
+    editor = @assignments.owner_of(id) else continue
+    if not conflict.editor.is_like(@editors.at(editor).name) { continue }
+    bar = conflict.bar_from(@stories.at(id), reach) else continue
+    _ = @assignments.remove_member(id)
+    freed.push((id, bar))
+  }
+
   freed
 }
 
@@ -242,12 +291,17 @@ pub fn Desk.assign(edit self, id: Id<Story>, editor: Id<Editor>) {
   // Only a conflict or a release stops an assignment.
   claim succeeds
     == ((old @stories).at(id).state is not :released
-      and is_impartial((old @editors).at(editor), (old @stories).at(id), old @conflicts))
+      and is_impartial(
+        (old @editors).at(editor),
+        (old @stories).at(id),
+        old @conflicts,
+        old @links,
+      ))
   claim if succeeds { @editor_of(id) == editor } else { identical(self, old self) }
   claim leaves_others(old self, self, id)
 
   @stories.at(id).check_unreleased()
-  if @conflict_between(editor, id) is some(conflict) { fail Refusal.barred(conflict) }
+  if @conflict_between(editor, id) is some(bar) { fail Refusal.barred(bar) }
   if @stories.at(id).state is :filed { @stories.at(id).start_editing() }
   @assignments.put(editor, id)
 }
@@ -354,8 +408,8 @@ pub fn Desk.set_embargo(edit self, id: Id<Story>, embargo: Moment?) {
   @stories.at(id).set_embargo(embargo)
 }
 
-// If the story's editor now has a conflict with it, takes them off it and returns the conflict.
-pub fn Desk.add_subjects(edit self, id: Id<Story>, subjects: [Name]) -> Conflict? {
+// If the story's editor now has a conflict with it, takes them off it and says why.
+pub fn Desk.add_subjects(edit self, id: Id<Story>, subjects: [Name]) -> Bar? {
   require @stories.has(id)
 
   claim succeeds == ((old @stories).at(id).state is not :released)
@@ -366,12 +420,13 @@ pub fn Desk.add_subjects(edit self, id: Id<Story>, subjects: [Name]) -> Conflict
   }
 
   claim leaves_others(old self, self, id)
+  claim only_frees_barred(old self, self)
 
   @stories.at(id).add_subjects(subjects)
   editor = try @assignments.owner_of(id)
-  conflict = try @conflicts.first_where(one => one.bars(@editors.at(editor), @stories.at(id)))
+  bar = try first_bar(@editors.at(editor), @stories.at(id), @conflicts, @links)
   _ = @assignments.remove_member(id)
-  conflict
+  bar
 }
 
 pub fn Desk.remove_story(edit self, id: Id<Story>) {

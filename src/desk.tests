@@ -1,3 +1,4 @@
+import ./links { same, under }
 import ./names { Accenting, Gap, name, spell }
 import ./stories { at }
 
@@ -27,7 +28,7 @@ test "a conflict with any subject bars an editor, even after they leave and join
   _ = desk.declare(declared)
   _ = desk.remove_editor(desk.add_editor(name("ann")))
   ann = desk.add_editor(name("ann"))
-  expect desk.assign(budget, ann) fails Refusal.barred(declared)
+  expect desk.assign(budget, ann) fails Refusal.barred(Bar { conflict: declared, covered: none })
   expect desk.stories.at(budget).state is :filed
 }
 
@@ -126,7 +127,8 @@ test "a new subject takes a story from an editor who has a conflict with it" {
   budget = desk.add_story(story_about("budget", ["taxes"]))
   desk.assign(budget, ann)
   expect desk.add_subjects(budget, [name("parks")]) is none and desk.editor_of(budget) == ann
-  expect desk.add_subjects(budget, [name("schools")]) == conflict("ann", "schools")
+  expect desk.add_subjects(budget, [name("schools")])
+    == Bar { conflict: conflict("ann", "schools") }
   expect desk.editor_of(budget) is none
 }
 
@@ -178,4 +180,54 @@ test "no accents change whether a conflict applies" (ways: [Accenting; 4], is_sa
   declared = conflict(ways[0].spell("ines"), ways[1].spell("nestle"))
   subject = ways[2].spell(if is_same { "NESTLE" } else { "NASTLE" })
   expect is_barred(declared, ways[3].spell("Ines"), subject) == is_same
+}
+
+type Fact = declaration | subject | assignment | upper_link | lower_link
+
+test "a conflict reaches along a chain, whichever fact comes last" {
+  last = each(Fact.all)
+  var desk = Desk()
+  bo = desk.add_editor(name("bo"))
+  video = desk.add_story(story_about("video", ["jobs"]))
+  for fact in Fact.all.filter(fact => fact != last) + [last] {
+    match fact {
+      :declaration => _ = desk.declare(conflict("bo", "alphabet"))
+      :subject => _ = desk.add_subjects(video, [name("youtube")])
+      :assignment => desk.assign(video, bo) catch Refusal(_) {}
+      :upper_link => _ = desk.link([under("google", "alphabet")])
+      :lower_link => _ = desk.link([same("google", "youtube")])
+    }
+
+    if fact is :assignment and fact != last { expect desk.editor_of(video) == bo }
+  }
+
+  expect desk.editor_of(video) is none
+  expect desk.conflict_between(bo, video)
+    == Bar { conflict: conflict("bo", "alphabet"), covered: name("youtube") }
+}
+
+test "new links free just the barred stories, each for the first conflict declared" {
+  var desk = Desk()
+  ann = desk.add_editor(name("ann"))
+  for subject in ["zenith", "acme"] { _ = desk.declare(conflict("ann", subject)) }
+  anvils = desk.add_story(story_about("anvils", ["coyote"]))
+  trade = desk.add_story(story_about("trade", ["industry"]))
+  for id in [anvils, trade] { desk.assign(id, ann) }
+  freed = desk.link([under("coyote", "acme"), under("coyote", "zenith"), under("acme", "industry")])
+  expect freed == [(anvils, Bar { conflict: conflict("ann", "zenith"), covered: name("coyote") })]
+  expect desk.stories_of(ann) == [trade]
+}
+
+test "a bar only names a covered subject if the story lacks the conflict's own" {
+  (subjects, covered) = each(
+    (["jobs", "purina", "ralston"], some(name("purina"))),
+    (["jobs", "ralston", "purina"], some(name("ralston"))),
+    (["purina", "jobs", "NESTLE"], none),
+  )
+  var desk = Desk()
+  ann = desk.add_editor(name("ann"))
+  for subject in ["nestlé", "purina"] { _ = desk.declare(conflict("ann", subject)) }
+  _ = desk.link([under("purina", "nestle"), same("purina", "ralston")])
+  pets = desk.add_story(story_about("pets", subjects))
+  expect desk.conflict_between(ann, pets) == Bar { conflict: conflict("ann", "nestlé"), covered }
 }

@@ -11,7 +11,7 @@ fn Session.assign_next(edit self) -> Text {
 fn Session.assign(edit self, id: Id<Story>) -> Text {
   @desk.stories.at(id).check_unreleased()
   for editor in @desk.editors.ids() {
-    if @desk.conflict_between(editor, id) is some(conflict) { dialog.say(views.barred(conflict)) }
+    if @desk.conflict_between(editor, id) is some(bar) { dialog.say(views.barred(bar)) }
   }
 
   slug = @desk.stories.at(id).slug

@@ -108,8 +108,8 @@ fn decode(contents: [u8]) -> Desk {
 
     // Earlier versions missed a conflict that was punctuated or accented differently. That isn't
     // damage, so it's treated as any other conflict that turns up late.
-    if not has_exact_conflict and desk.conflict_between(editor, id) is some(conflict) {
-      why = "{views.barred(conflict)} {entry.story.slug} needs another editor."
+    if not has_exact_conflict and desk.conflict_between(editor, id) is some(bar) {
+      why = "{views.barred(bar)} {entry.story.slug} needs another editor."
       Log.line("copydesk: {system.unquoted_line(why)}")
       continue
     }

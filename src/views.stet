@@ -1,7 +1,7 @@
 // The text that's shown for stories, editors and refusals.
 import idmap { Id }
 import unicode
-import ./desk { Conflict, Desk, Editor, Refusal }
+import ./desk { Bar, Desk, Editor, Refusal }
 import ./names { Name }
 import ./ranking
 import ./stories { State, Story }
@@ -71,9 +71,9 @@ spec fn cautions_about(
   desk: Desk,
   story: Story,
 ) -> Bool {
-  if who is some(name) and desk.first_conflict(Editor { name }, story) is some(conflict) {
+  if who is some(name) and desk.first_conflict(Editor { name }, story) is some(bar) {
     any row in rows {
-      row == ["Caution", "{step} by {name}, who has a conflict with {conflict.subject}."]
+      row == ["Caution", "{step} by {name}, who has a conflict with {grounds(bar)}."]
     }
   }
 }
@@ -81,8 +81,8 @@ spec fn cautions_about(
 // Returns a row for the card, if whoever took this step has a conflict with the story.
 fn caution(step: Str, who: Name?, desk: Desk, story: Story) -> List<Text>? {
   name = try who
-  conflict = try desk.first_conflict(Editor { name }, story)
-  ["Caution", "{step} by {name}, who has a conflict with {conflict.subject}."]
+  bar = try desk.first_conflict(Editor { name }, story)
+  ["Caution", "{step} by {name}, who has a conflict with {grounds(bar)}."]
 }
 
 fn editor_or_dash(desk: Desk, id: Id<Story>) -> Text {
@@ -126,7 +126,7 @@ pub fn desk_refusal(refusal: Refusal) -> Text {
   match refusal {
     :slug_taken(slug) => "There's already a story called {slug}."
     :already_joined(name) => "{name} is already on the desk."
-    :barred(conflict) => barred(conflict)
+    :barred(bar) => barred(bar)
     :no_editor => "No: that story needs an editor first."
   }
 }
@@ -153,8 +153,11 @@ table progress(state: State) -> Str {
   :released => "has been released"
 }
 
-pub fn barred(conflict: Conflict) -> Text {
-  "{conflict.editor} has a conflict with {conflict.subject}."
+pub fn barred(bar: Bar) -> Text { "{bar.conflict.editor} has a conflict with {grounds(bar)}." }
+
+fn grounds(bar: Bar) -> Text {
+  covering = if bar.covered is some(subject) { ", which covers {subject}" } else { "" }
+  "{bar.conflict.subject}{covering}"
 }
 
 fn slugs(desk: Desk, ids: [Id<Story>]) -> List<Name> {
