@@ -21,6 +21,8 @@ pub table Command | operand: Str | summary: Str {
   join            | "NAME"       | "add an editor to the desk"
   leave           | "EDITOR"     | "take an editor off the desk"
   conflict        | "EDITOR"     | "declare an editor's conflicts of interest"
+  under           | "SUBJECT"    | "put a subject under broader ones, whose conflicts then reach it"
+  same            | "SUBJECT"    | "give a subject's other names, which share its conflicts"
   help            | ""           | "list the commands"
   quit            | ""           | "close the desk"
 }
@@ -44,5 +46,5 @@ pub fn help() -> Text {
   rows: List<List<Text>> =
     Command.all.map(command => ["{command.name} {command.operand}", "{command.summary}"])
   unicode.format_table(rows, [])
-    + "Part of a slug is enough for STORY. EDITOR needs the whole name."
+    + "Part of a slug is enough for STORY. EDITOR and SUBJECT need the whole name."
 }

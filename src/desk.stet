@@ -185,6 +185,14 @@ pub fn Desk.conflicts_of(self, editor: Name) -> List<Name> {
   Set.of(declared.map(conflict => conflict.subject)).keys()
 }
 
+// Returns each spelling of a subject that a conflict, a story or a link has.
+pub fn Desk.subjects(self) -> List<Name> {
+  declared = @conflicts.map(conflict => conflict.subject)
+  tagged = @stories.values.flat_map(story => story.subjects)
+  linked = @links.all.flat_map(link => [link.subject, link.other])
+  Set.of(declared + tagged + linked).keys()
+}
+
 // Returns what bars this editor from this story, if anything does.
 pub fn Desk.conflict_between(self, editor: Id<Editor>, id: Id<Story>) -> Bar? {
   @first_conflict(@editors.at(editor), @stories.at(id))
@@ -255,7 +263,7 @@ pub fn Desk.declare(edit self, conflict: Conflict) -> List<Id<Story>> {
 // Takes editors off the stories that the links bar them from, and returns those, each with the
 // first conflict declared that reaches it.
 pub fn Desk.link(edit self, given: [Link]) -> List<(Id<Story>, Bar)> {
-  claim every link in given { @links.all.any(known => known.is_like(link)) }
+  claim every link in given { @links.has(link.subject, link.relation, link.other) }
   claim every link in @links.all { given.has(link) or (old @links).all.has(link) }
   claim identical(@stories, old @stories)
   claim only_frees_barred(old self, self)

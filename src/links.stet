@@ -37,11 +37,11 @@ pub spec fn reaches(links: [Link], from: Str, to: Str) -> Bool {
   any steps: Steps { reaches_within(links, from, to, steps.count) }
 }
 
-// Whether the two links say the same thing, however they were typed.
-pub fn Link.is_like(self, link: Link) -> Bool {
-  @relation == link.relation
-    and ((@subject.is_like(link.subject) and @other.is_like(link.other))
-      or (@relation is :same and @subject.is_like(link.other) and @other.is_like(link.subject)))
+// Whether this is that link, however it was typed.
+pub fn Link.says(self, subject: Name, relation: Relation, other: Name) -> Bool {
+  @relation == relation
+    and ((@subject.is_like(subject) and @other.is_like(other))
+      or (relation is :same and @subject.is_like(other) and @other.is_like(subject)))
 }
 
 // `onward` gives the subjects that each one passes a conflict straight on to.
@@ -49,9 +49,13 @@ pub type Links { pub readonly all: List<Link> = [], onward: Map<Text, List<Text>
 
 pub fn Links.new() -> Links { Links {} }
 
+pub fn Links.has(self, subject: Name, relation: Relation, other: Name) -> Bool {
+  @all.any(link => link.says(subject, relation, other))
+}
+
 // A link that's already there changes nothing.
 pub fn Links.add(edit self, link: Link) {
-  if @all.any(known => known.is_like(link)) { return }
+  if @has(link.subject, link.relation, link.other) { return }
   @all.push(link)
   @onward.get_or_insert(link.other.letters, []).push(link.subject.letters)
   if link.relation is :same {

@@ -625,6 +625,133 @@ test "names that differ by an accent are two editors, who share their conflicts"
   with_desk(() => expect_dialog(transcript, after: "join José\nconflict José\nacme\nleave José\n"))
 }
 
+test "a conflict reaches down a chain of subjects, and never up" with scenarios {
+  transcript = """
+    > under Google
+    Under:
+    > Alphabet, Big Tech
+    google is under alphabet.
+    google is under big-tech.
+    > under YouTube
+    Under:
+    > Google
+    youtube is under google.
+    > assign video
+    bo has a conflict with alphabet, which covers youtube.
+    cy has a conflict with youtube.
+    1.  ann  0 stories
+    Editor for video?
+    > ann
+    video is being edited (ann).
+    > assign search
+    bo has a conflict with alphabet, which covers google.
+    1.  cy   0 stories
+    2.  ann  1 story
+    Editor for search?
+    > cy
+    search is being edited (cy).
+    > assign trusts
+    1.  bo   0 stories
+    2.  ann  1 story
+    3.  cy   1 story
+    Editor for trusts?
+    > bo
+    trusts is being edited (bo).
+    > editors
+    EDITOR  STORIES  CONFLICTS
+    ann     video    -
+    bo      trusts   alphabet
+    cy      search   youtube
+    """
+  setup = "join Ann\njoin Bo\njoin Cy\nconflict Bo\nAlphabet\nconflict Cy\nYouTube\n"
+    + filing("video", "jobs, YouTube, Google", "23:30")
+    + filing("search", "Google", "23:30")
+    + filing("trusts", "Big Tech", "23:30")
+  with_desk(() => expect_dialog(transcript, after: setup))
+}
+
+test "a new link takes an editor off stories, and cautions about their work" with scenarios {
+  setup = "join Ann\njoin Bo\nconflict Ann\nAcme\n"
+    + filing("widgets", "Roadrunner Ltd", "23:30")
+    + filing("anvils", "Coyote", "23:30")
+    + "assign widgets\nann\nassign anvils\nann\nedited anvils\n"
+  linking = """
+    > under Coyote
+    Under:
+    > Roadrunner Ltd
+    coyote is under roadrunner-ltd.
+    > same Acme
+    Same as:
+    > Roadrunner Ltd
+    acme is the same as roadrunner-ltd.
+    ann has a conflict with acme, which covers coyote.
+    anvils needs another editor.
+    ann has a conflict with acme, which covers roadrunner-ltd.
+    widgets needs another editor.
+    """
+  card = """
+    > find anvils
+    Slug      anvils
+    From      AP
+    Subjects  coyote
+    Deadline  Mon 23:30
+    Embargo   none
+    State     headline
+    Editor    -
+    """
+  with_desk(() => {
+    expect_dialog(linking, after: setup)
+    expect_dialog("""
+      {card}
+      Caution   Edited by ann, who has a conflict with acme, which covers coyote.
+      """)
+  })
+}
+
+test "a link needs two different subjects, and a repeated one changes nothing" with scenarios {
+  with_desk(() => {
+    expect_dialog("""
+      > under Nestlé
+      Under:
+      > food, Nestle
+      A subject can't be linked to itself. Nothing has changed.
+      > same Acme, Inc.
+      Give one subject, with no commas.
+      > same
+      Subject:
+      > Acme; Inc.
+      Give one subject, with no commas. Nothing has changed.
+      """)
+    expect read_file("data/desk.json") is none
+    linking = "> under\nSubject:\n> a\nUnder:\n> b\na is under b."
+    expect_dialog(linking)
+    saved = read_file("data/desk.json")
+    expect_dialog(linking)
+    expect read_file("data/desk.json") == saved
+  })
+}
+
+test "a conflict reaches all the way round a long loop" with scenarios {
+  var setup = "join Ann\njoin Bo\n"
+  for n in 1..=300 { setup.add("under s{n}\ns{n % 300 + 1}\n") }
+  setup += filing("one", "s200", "23:30") + filing("two", "weather", "23:30")
+  transcript = """
+    > conflict Ann
+    Subjects:
+    > s7
+    ann is barred from: s7.
+    one needs another editor.
+    > tag two
+    two is being edited (ann).
+    Subjects:
+    > s8
+    two is about: weather, s8.
+    ann has a conflict with s7, which covers s8.
+    two needs another editor.
+    """
+  with_desk(() => expect_dialog(transcript, after: setup + "assign one\nann\nassign two\nann\n"))
+}
+
 test "spike removes an unreleased story, and clear the released ones" with scenarios {
   transcript = """
     > spike storm

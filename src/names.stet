@@ -51,6 +51,12 @@ pub fn parse_list(typed: Str) -> List<Name>? {
   found
 }
 
+// Returns none for a list, which `parse` would run together into one name.
+pub fn parse_single(typed: Str) -> Name? {
+  if unicode.split_where(unicode.nfkc(typed), is_comma_or_semicolon).size > 1 { return none }
+  parse(typed)
+}
+
 pub fn join(names: [Name]) -> Text { names.map(name => name.spelling).join(", ") }
 
 // Chinese, Japanese and Arabic have their own.

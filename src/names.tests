@@ -74,6 +74,13 @@ test "a list gives each of its names, or is refused" (items: List<(Divider, List
   expect parse_list(typed) == if has_commas { some(expected) } else { none }
 }
 
+test "a list isn't taken for a single name" {
+  expect parse_single("Acme{each(Divider.all).typed}{each("Inc.", "acme")}") is none
+}
+
+expect parse_single("Acme Inc.") == name("acme-inc")
+expect parse_single("Acme,") is none
+
 // The marks that Latin alphabets put on their letters, above, below and to the side.
 pub table Accent | mark: Str {
   grave          | "\u{300}"

@@ -5,13 +5,14 @@ import zone { Zone }
 import ./commands { Command, Mistake }
 import ./desk { Conflict, Desk, Editor }
 import ./dialog { Dialog, Unanswered }
+import ./links { Link, Relation }
 import ./names { Name }
 import ./ranking
 import ./stories { Story }
 import ./times { WallClock }
 import ./views
 
-part session_editors, session_stories, session_moves
+part session_editors, session_stories, session_moves, session_links
 
 pub type Session { pub readonly desk: Desk, zone: Zone, dialog: Dialog, is_closed: Bool = false }
   // The desk's own claims wouldn't notice a command that swapped it for another, such as an earlier
@@ -96,6 +97,8 @@ fn Session.run(edit self, command: Command, operand: Str) -> Text {
     :join => @join(operand)
     :leave => @leave(@choose_editor(operand))
     :conflict => @declare_conflicts(@choose_editor(operand))
+    :under => @link(:under, @subject_from(operand))
+    :same => @link(:same, @subject_from(operand))
     :help => commands.help()
     :quit => {
       @is_closed = true
@@ -114,9 +117,9 @@ fn Session.name_from(edit self, operand: Str, question: Str, known: [Text] = [])
   names.parse(operand) else fail Mistake { message: name_hint }
 }
 
-fn Session.ask_subjects(edit self) -> List<Name> {
+fn Session.ask_subjects(edit self, question: Str = "Subjects:") -> List<Name> {
   hint = "Give one subject or more, with commas between them."
-  @dialog.ask("Subjects:", hint, names.parse_list, @subjects())
+  @dialog.ask(question, hint, names.parse_list, @subjects())
 }
 
 // These are the words that Tab completes.
@@ -130,8 +133,4 @@ fn Session.editor_names(self) -> List<Text> {
   @desk.editors.values.map(editor => editor.name.spelling)
 }
 
-fn Session.subjects(self) -> List<Text> {
-  declared = @desk.conflicts.map(conflict => conflict.subject)
-  tagged = @desk.stories.values.flat_map(story => story.subjects)
-  Set.of((declared + tagged).map(subject => subject.spelling)).keys()
-}
+fn Session.subjects(self) -> List<Text> { @desk.subjects().map(subject => subject.spelling) }

@@ -87,7 +87,7 @@ fn Session.add_subjects(edit self, id: Id<Story>) -> Text {
   slug = @begin_change(id)
   subjects = @ask_subjects()
   lost_editor = match @desk.add_subjects(id, subjects) {
-    some(bar) => "\n{views.barred(bar)}{views.freed_lines(@desk, [id])}"
+    some(bar) => views.taken_off(@desk, id, bar)
     none => ""
   }
 

@@ -3,13 +3,20 @@ import error
 import io
 import json { Json }
 import system
-import ./desk { Conflict, Desk }
+import ./desk { Conflict, Desk, Refusal }
+import ./links { Link }
 import ./names { Name }
 import ./stories { Story }
 import ./views
 
 // Ids mean nothing outside a run, so the file links a story to its editor by name.
-data SavedDesk { editors: List<Name>, conflicts: List<Conflict>, stories: List<SavedStory> }
+data SavedDesk {
+  editors: List<Name>,
+  conflicts: List<Conflict>,
+  links: List<Link> = [],  // An older desk has none.
+  stories: List<SavedStory>,
+}
+
 data SavedStory { story: Story, editor: Name? }
 
 SavedDesk is Json { is_saved = true }
@@ -69,7 +76,7 @@ fn load(contents: [u8]) -> Desk {
   decode(contents) catch e {
     why = match e {
       json.Error(problem) => "{problem}"
-      desk.Refusal(refusal) => views.desk_refusal(refusal)
+      Refusal(refusal) => views.desk_refusal(refusal)
       stories.Refusal(_) | BadAssignment(_) => "a story has an editor that it can't have"
     }
 
@@ -81,6 +88,7 @@ fn encode(desk: Desk) -> Text {
   saved = SavedDesk {
     editors: desk.editors.values.map(editor => editor.name),
     conflicts: desk.conflicts,
+    links: desk.links.all,
     stories: desk.stories.ids().map(id => SavedStory {
       story: desk.stories.at(id),
       editor: desk.editor_of(id).map(editor => desk.editors.at(editor).name),
@@ -117,5 +125,7 @@ fn decode(contents: [u8]) -> Desk {
     desk.assign(id, editor)
   }
 
+  // The links come last, so that each conflict's reach is found once and not for every story.
+  if desk.link(saved.links).first() is some((_, bar)) { fail Refusal.barred(bar) }
   desk
 }

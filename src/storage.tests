@@ -1,6 +1,7 @@
 import idmap
 import time
 import ./desk { conflict, story_about }
+import ./links { same, under }
 import ./names { name }
 import ./stories { at }
 
@@ -9,6 +10,8 @@ fn busy_desk() -> Desk {
   ann = desk.add_editor(name("ann"))
   _ = desk.add_editor(name("bo"))
   _ = desk.declare(conflict("bo", "taxes"))
+  _ = desk.declare(conflict("ann", "parks"))
+  _ = desk.link([under("taxes", "Économie"), same("weather", "climate")])
   budget = desk.add_story(story_about("budget", ["taxes"], embargo: at(30)))
   storm = desk.add_story(story_about("storm", ["weather"], embargo: at(10)))
   for id in [budget, storm] {
@@ -26,6 +29,7 @@ test "a desk reads back as it was saved" {
   loaded = decode(encode(busy_desk()))
   expect loaded.stories.values == busy_desk().stories.values
   expect loaded.conflicts == busy_desk().conflicts
+  expect loaded.links == busy_desk().links
   expect views.editor_list(loaded) == views.editor_list(busy_desk())
 }
 
@@ -51,6 +55,8 @@ test "a file that breaks a rule is refused" {
     (`"state": "headline"`, `"state": "filed"`),  // It has an editor.
     (`"slug": "storm"`, `"slug": "Budget"`),      // That slug is taken.
     ("T00:20", "T00:09"),                         // It was released under embargo.
+    ("économie", "parks"),                        // Her conflict reaches her story.
+    ("économie", "Taxés"),                        // It's under itself.
     (`"embargo"`, `"embrago"`),
   )
   saved = encode(busy_desk())

@@ -2,6 +2,7 @@
 import idmap { Id }
 import unicode
 import ./desk { Bar, Desk, Editor, Refusal }
+import ./links { Link }
 import ./names { Name }
 import ./ranking
 import ./stories { State, Story }
@@ -120,6 +121,20 @@ pub fn no_such_editor(desk: Desk, typed: Name) -> Text {
 // Returns a line, to go after a reply, for each story that has just lost its editor.
 pub fn freed_lines(desk: Desk, freed: [Id<Story>]) -> Text {
   slugs(desk, freed).map(slug => "\n{slug} needs another editor.").join("")
+}
+
+// Has a line for each link, and then says why each of these stories has lost its editor.
+pub fn linked(desk: Desk, given: [Link], freed: [(Id<Story>, Bar)]) -> Text {
+  made = given.map(link => "{link.subject} is {link.relation.phrase} {link.other}.")
+  lost = freed
+    .sorted_by(((id, _)) => desk.stories.at(id).slug)
+    .map(((id, bar)) => taken_off(desk, id, bar))
+  made.join("\n") + lost.join("")
+}
+
+// Returns the lines, to go after a reply, for a story whose editor has just been barred from it.
+pub fn taken_off(desk: Desk, id: Id<Story>, bar: Bar) -> Text {
+  "\n{barred(bar)}{freed_lines(desk, [id])}"
 }
 
 pub fn desk_refusal(refusal: Refusal) -> Text {
