@@ -23,6 +23,7 @@ pub table Command | operand: Str | summary: Str {
   conflict        | "EDITOR"     | "declare an editor's conflicts of interest"
   under           | "SUBJECT"    | "put a subject under broader ones, whose conflicts then reach it"
   same            | "SUBJECT"    | "give a subject's other names, which share its conflicts"
+  unlink          | "SUBJECT"    | "remove the direct links between two subjects"
   help            | ""           | "list the commands"
   quit            | ""           | "close the desk"
 }

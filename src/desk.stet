@@ -126,6 +126,10 @@ pub type Desk {
   claim every method {
     every conflict in old @conflicts { @conflicts.has(conflict) }
   }
+  // Only `unlink` removes a link.
+  claim every method except [unlink] {
+    every link in (old @links).all { @links.all.has(link) }
+  }
 
 spec fn is_impartial(editor: Editor, story: Story, conflicts: [Conflict], links: Links) -> Bool {
   every conflict in conflicts { not bars(conflict, editor, story, links) }
@@ -276,6 +280,14 @@ pub fn Desk.link(edit self, given: [Link]) -> List<(Id<Story>, Bar)> {
 
   @links = links
   freed
+}
+
+// Removes every direct link between the two subjects. Nobody gets a story back.
+pub fn Desk.unlink(edit self, a: Name, b: Name) {
+  claim every link in (old @links).all { @links.all.has(link) == not link.joins(a, b) }
+  claim identical(self, Desk { ..old self, links: @links })
+
+  @links = @links.without(a, b)
 }
 
 // Takes the conflict's editor off each story that has a subject in `reach`, and returns those.

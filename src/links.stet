@@ -44,6 +44,11 @@ pub fn Link.says(self, subject: Name, relation: Relation, other: Name) -> Bool {
       or (relation is :same and @subject.is_like(other) and @other.is_like(subject)))
 }
 
+// Whether it's between these two subjects, either way round.
+pub fn Link.joins(self, a: Name, b: Name) -> Bool {
+  (@subject.is_like(a) and @other.is_like(b)) or (@subject.is_like(b) and @other.is_like(a))
+}
+
 // `onward` gives the subjects that each one passes a conflict straight on to.
 pub type Links { pub readonly all: List<Link> = [], onward: Map<Text, List<Text>> = Map() }
 
@@ -55,7 +60,23 @@ pub fn Links.has(self, subject: Name, relation: Relation, other: Name) -> Bool {
 
 // A link that's already there changes nothing.
 pub fn Links.add(edit self, link: Link) {
-  if @has(link.subject, link.relation, link.other) { return }
+  if not @has(link.subject, link.relation, link.other) { @push(link) }
+}
+
+// Returns these links, less every one between the two subjects.
+pub fn Links.without(self, a: Name, b: Name) -> Links {
+  claim every link in @all { result.all.has(link) == not link.joins(a, b) }
+  claim every link in result.all { @all.has(link) }
+
+  var kept = Links()
+  for link in @all {
+    if not link.joins(a, b) { kept.push(link) }
+  }
+
+  kept
+}
+
+fn Links.push(edit self, link: Link) {
   @all.push(link)
   @onward.get_or_insert(link.other.letters, []).push(link.subject.letters)
   if link.relation is :same {

@@ -37,6 +37,13 @@ test "a repeated link changes nothing, but the reverse of an under is another li
   expect linked(first + [under("e", "a")]).all.size == 3
 }
 
+test "unlinking removes every direct link between two subjects, and no other" {
+  others: List<Link> = [under("a", "c"), under("c", "é")]
+  links = linked([under("a", "é"), under("e", "a"), same("e", "a")] + others)
+  (first, second) = each(("a", "e"), ("é", "a"))
+  expect links.without(name(first), name(second)) == linked(others)
+}
+
 type Node = Int where 0 <= it <= 7
 
 test "a conflict reaches what sweeping the links does" (

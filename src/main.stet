@@ -79,6 +79,11 @@ claim before desk.Desk.send_back(_, _, _) inside session.Session.step {
   last commands.parse returned (:back, _) and not desk.Desk.send_back called
 }
 
+// A link is only removed after a yes, in the same command, to a question that names both subjects.
+claim before desk.Desk.unlink(_, a, b) inside session.Session.step {
+  last dialog.Dialog.confirm(_, question) returned true and question == "Unlink {a} from {b}?"
+}
+
 // Once the folder is open, only `save` writes there, and its own claim says what it may replace.
 claim never uses io.save except [storage.Storage.save]
 

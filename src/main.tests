@@ -705,6 +705,69 @@ test "a new link takes an editor off stories, and cautions about their work" wit
       {card}
       Caution   Edited by ann, who has a conflict with acme, which covers coyote.
       """)
+    expect_dialog(card, after: "unlink coyote\nroadrunner ltd\ny\n")
+  })
+}
+
+test "unlink says what each conflict would lose, and takes a yes" with scenarios {
+  transcript = """
+    > unlink youtube
+    Unlink from:
+    > alphabet
+    youtube and alphabet have no direct link.
+    > unlink alphabet
+    Unlink from:
+    > google
+    bo's conflict with alphabet would no longer reach: google, youtube.
+    Unlink alphabet from google? [y/N]
+    > n
+    The link stands.
+    > under YouTube
+    Under:
+    > Alphabet
+    youtube is under alphabet.
+    > unlink alphabet
+    Unlink from:
+    > google
+    bo's conflict with alphabet would no longer reach: google.
+    Unlink alphabet from google? [y/N]
+    > y
+    Unlinked.
+    > join Bo
+    bo has joined the desk. Still barred from: alphabet.
+    > assign video
+    bo has a conflict with alphabet, which covers youtube.
+    No editor on the desk can take video.
+    > assign search
+    1.  bo  0 stories
+    Editor for search?
+    > bo
+    search is being edited (bo).
+    > unlink youtube
+    Unlink from:
+    > google, alphabet
+    Give one subject, with no commas. Nothing has changed.
+    > unlink youtube
+    Unlink from:
+    > google
+    Unlink youtube from google? [y/N]
+    > y
+    Unlinked.
+    """
+  setup =
+    "join Bo\nconflict Bo\nAlphabet\nleave Bo\nunder Google\nAlphabet\nunder YouTube\nGoogle\n"
+      + filing("video", "YouTube", "23:30")
+      + filing("search", "Google", "23:30")
+  with_desk(() => expect_dialog(transcript, after: setup))
+}
+
+test "nothing but a yes removes a link" with scenarios {
+  answer = each("n\n", "\n", "yes please\n", "b\n", "")
+  with_desk(() => {
+    _ = run_command("", input: "under a\nb\n")
+    saved = read_file("data/desk.json")
+    expect run_command("", input: "unlink a\nb\n{answer}").stdout.contains("Unlink a from b?")
+    expect read_file("data/desk.json") == saved
   })
 }
 

@@ -9,6 +9,7 @@ import ./links { Link, Relation }
 import ./names { Name }
 import ./ranking
 import ./stories { Story }
+import ./subject_views
 import ./times { WallClock }
 import ./views
 
@@ -19,6 +20,11 @@ pub type Session { pub readonly desk: Desk, zone: Zone, dialog: Dialog, is_close
   // copy. So these compare the desk before a command with the desk after it.
   claim every method {
     every conflict in (old @desk).conflicts { @desk.conflicts.has(conflict) }
+  }
+  claim every method {
+    every link in (old @desk).links.all {
+      @desk.links.all.has(link) or any desk.Desk.unlink(_, a, b) returned _ { link.joins(a, b) }
+    }
   }
   claim every method {
     every id: Id<Story> {
@@ -99,6 +105,7 @@ fn Session.run(edit self, command: Command, operand: Str) -> Text {
     :conflict => @declare_conflicts(@choose_editor(operand))
     :under => @link(:under, @subject_from(operand))
     :same => @link(:same, @subject_from(operand))
+    :unlink => @unlink(@subject_from(operand))
     :help => commands.help()
     :quit => {
       @is_closed = true

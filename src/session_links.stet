@@ -24,6 +24,18 @@ fn Session.link(edit self, relation: Relation, subject: Name) -> Text {
   views.linked(@desk, given, freed)
 }
 
+fn Session.unlink(edit self, subject: Name) -> Text {
+  other = @ask_subject("Unlink from:")
+  if not @desk.links.all.any(link => link.joins(subject, other)) {
+    return "{subject} and {other} have no direct link."
+  }
+
+  dialog.say(subject_views.lost_reach(@desk, @desk.links.without(subject, other)))
+  if not @dialog.confirm("Unlink {subject} from {other}?") { return "The link stands." }
+  @desk.unlink(subject, other)
+  "Unlinked."
+}
+
 const subject_hint = "Give one subject, with no commas."
 
 // Returns the subject that was typed after the command, or asks for one if nothing was.
