@@ -21,6 +21,7 @@ pub table Command | operand: Str | summary: Str {
   join            | "NAME"       | "add an editor to the desk"
   leave           | "EDITOR"     | "take an editor off the desk"
   conflict        | "EDITOR"     | "declare an editor's conflicts of interest"
+  subjects        | ""           | "list the subjects, the editors that they bar and their links"
   under           | "SUBJECT"    | "put a subject under broader ones, whose conflicts then reach it"
   same            | "SUBJECT"    | "give a subject's other names, which share its conflicts"
   unlink          | "SUBJECT"    | "remove the direct links between two subjects"

@@ -784,9 +784,22 @@ test "a link needs two different subjects, and a repeated one changes nothing" w
       Subject:
       > Acme; Inc.
       Give one subject, with no commas. Nothing has changed.
+      > subjects
+      No subjects are on the desk.
       """)
     expect read_file("data/desk.json") is none
-    linking = "> under\nSubject:\n> a\nUnder:\n> b\na is under b."
+    linking = """
+      > under
+      Subject:
+      > a
+      Under:
+      > b
+      a is under b.
+      > subjects
+      SUBJECT  STORIES  BARS  LINKS
+      a        0        -     under b
+      b        0        -     -
+      """
     expect_dialog(linking)
     saved = read_file("data/desk.json")
     expect_dialog(linking)
@@ -812,7 +825,33 @@ test "a conflict reaches all the way round a long loop" with scenarios {
     ann has a conflict with s7, which covers s8.
     two needs another editor.
     """
-  with_desk(() => expect_dialog(transcript, after: setup + "assign one\nann\nassign two\nann\n"))
+  with_desk(() => {
+    expect_dialog(transcript, after: setup + "assign one\nann\nassign two\nann\n")
+    rows = run_command("", input: "subjects\n").stdout.lines()[1..].map(row => "{row}")
+    expect rows.size == 301
+    expect rows.filter(row => not row.contains("  ann  ")) == ["weather  1        -     -"]
+  })
+}
+
+test "subjects lists each subject once, with its stories, barred editors and links" with scenarios {
+  transcript = """
+    > subjects
+    SUBJECT  STORIES  BARS     LINKS
+    food     0        bo       -
+    nestle   2        ann      -
+    polcie   0        ann      -
+    police   1        -        -
+    purina   1        ann, bo  same as ralston; under food, nestle
+    ralston  0        ann, bo  same as purina
+    """
+  setup = "join Ann\njoin Bo\nconflict Ann\nNestlé, polcie\nconflict Bo\nFood\n"
+    + filing("raid", "Nestle, police", "23:30")
+    + filing("pets", "Purina, NESTLÉ", "23:30")
+    + "under Purina\nNestle, Food\nsame Purina\nRalston\n"
+  with_desk(() => {
+    expect_dialog("> subjects\nNo subjects are on the desk.")
+    expect_dialog(transcript, after: setup)
+  })
 }
 
 test "spike removes an unreleased story, and clear the released ones" with scenarios {

@@ -103,6 +103,7 @@ fn Session.run(edit self, command: Command, operand: Str) -> Text {
     :join => @join(operand)
     :leave => @leave(@choose_editor(operand))
     :conflict => @declare_conflicts(@choose_editor(operand))
+    :subjects => subject_views.subject_list(@desk)
     :under => @link(:under, @subject_from(operand))
     :same => @link(:same, @subject_from(operand))
     :unlink => @unlink(@subject_from(operand))

@@ -1,7 +1,60 @@
 // The text that shows how far conflicts reach.
+import unicode
 import ./desk { Desk }
 import ./links { Links }
 import ./names { Name }
+import ./views
+
+data Row {
+  stories: Int = 0,
+  barred: List<Name> = [],
+  same: List<Name> = [],
+  under: List<Name> = [],
+}
+
+pub fn subject_list(desk: Desk) -> Text {
+  shown = first_spellings(desk)
+  if shown.is_empty() { return "No subjects are on the desk." }
+  var rows = Map.of(shown.keys(), letters => (letters, Row {}))
+  for story in desk.stories.values {
+    if story.state is :released { continue }
+    for letters in Set.of(story.subjects.map(subject => subject.letters)) {
+      rows[letters].stories += 1
+    }
+  }
+
+  for editor in desk.editors.values {
+    for declared in desk.conflicts_of(editor.name) {
+      for letters in desk.links.reach(declared) { rows[letters].barred.push_unique(editor.name) }
+    }
+  }
+
+  for link in desk.links.all {
+    (subject, other) = (link.subject.letters, link.other.letters)
+    match link.relation {
+      :under => rows[subject].under.push(shown[other])
+      :same => {
+        rows[subject].same.push(shown[other])
+        rows[other].same.push(shown[subject])
+      }
+    }
+  }
+
+  heading: List<List<Text>> = [["SUBJECT", "STORIES", "BARS", "LINKS"]]
+  unicode.format_table(heading + rows.map((letters, row) => row.cells(shown[letters])), [])
+}
+
+fn Row.cells(self, subject: Name) -> List<Text> {
+  var linked = List<Text>()
+  if not @same.is_empty() { linked.push("same as {names.join(@same.sorted())}") }
+  if not @under.is_empty() { linked.push("under {names.join(@under.sorted())}") }
+  [
+    "{subject}",
+    "{@stories}",
+    views.names_or_dash(@barred.sorted()),
+    if linked.is_empty() { "-" } else { linked.join("; ") },
+  ]
+}
 
 // Has a line for each conflict that would reach less, if these were the only links.
 pub fn lost_reach(desk: Desk, kept: Links) -> Text {

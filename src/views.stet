@@ -179,6 +179,6 @@ fn slugs(desk: Desk, ids: [Id<Story>]) -> List<Name> {
   ids.map(id => desk.stories.at(id).slug).sorted()
 }
 
-fn names_or_dash(list: [Name]) -> Text {
+pub fn names_or_dash(list: [Name]) -> Text {
   if list.is_empty() { "-" } else { names.join(list) }
 }
