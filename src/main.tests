@@ -833,6 +833,47 @@ test "a conflict reaches all the way round a long loop" with scenarios {
   })
 }
 
+test "a near miss gets a warning, and the editor can still be chosen" with scenarios {
+  transcript = """
+    > next
+    1.  mixed  Mon 21:00  filed  -
+    2.  shops  Mon 22:00  filed  -
+    3.  cloud  Mon 23:00  filed  -
+    Next story?
+    > 1
+    ann may have a conflict with county-school-board, having declared schoolboard.
+    bo may have a conflict with google-cloud, having declared alphabet.
+    cy may have a conflict with lina-ortiz, having declared mayor-lina-ortíz.
+    1.  ann  0 stories
+    2.  bo   0 stories
+    3.  cy   0 stories
+    Editor for mixed?
+    > ann
+    mixed is being edited (ann).
+    > assign shops
+    1.  bo   0 stories
+    2.  cy   0 stories
+    3.  ann  1 story
+    Editor for shops?
+    > bo
+    shops is being edited (bo).
+    > assign cloud
+    bo has a conflict with alphabet, which covers google.
+    ann may have a conflict with modern-art, having declared art.
+    1.  cy   0 stories
+    2.  ann  1 story
+    Editor for cloud?
+    > cy
+    cloud is being edited (cy).
+    """
+  setup = "join Ann\njoin Bo\njoin Cy\nconflict Ann\nart, Schoolboard\nconflict Bo\nAlphabet\n"
+    + "conflict Cy\nMayor Lina Ortíz\nunder Google\nAlphabet\n"
+    + filing("mixed", "Walmart, County School Board, Google Cloud, Lina Ortiz", "21:00")
+    + filing("shops", "Walmart, Mayor Tom Ortiz", "22:00")
+    + filing("cloud", "Google Cloud, Google, Modern Art", "23:00")
+  with_desk(() => expect_dialog(transcript, after: setup))
+}
+
 test "subjects lists each subject once, with its stories, barred editors and links" with scenarios {
   transcript = """
     > subjects

@@ -41,6 +41,26 @@ fn reduce(typed: Str) -> Name? {
 // this and not by `==`. It takes J.P. Morgan for JPMorgan, and Nestlé for Nestle.
 pub fn Name.is_like(self, other: Name) -> Bool { @letters == other.letters }
 
+// Whether a run of whole words in one is like the other, as school-board is in county-school-board.
+pub fn Name.is_near(self, other: Name) -> Bool {
+  @has_words_like(other) or other.has_words_like(self)
+}
+
+fn Name.has_words_like(self, other: Name) -> Bool {
+  // Most names stop here, before the slow work of taking them apart.
+  if not @letters.contains(other.letters) { return false }
+  words = @spelling.split('-').map(word => without_latin_accents(letters_of(word)))
+  for first in 0..words.size {
+    var rest = other.letters[..]
+    for word in words[first..] {
+      rest = rest.strip_prefix(word) else break
+      if rest.is_empty() { return true }
+    }
+  }
+
+  false
+}
+
 // Reads names that have commas or semicolons between them. Returns none unless each is a name.
 pub fn parse_list(typed: Str) -> List<Name>? {
   var found = List<Name>()

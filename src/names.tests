@@ -137,3 +137,39 @@ test "a stroke is part of its letter, and marks count in other scripts" {
 expect name("İstanbul").is_like(name("Istanbul"))
 expect name("Café Йорк").is_like(name("Cafe Йорк"))
 expect name("Nestle\u{301}").spelling == "nestlé"
+
+test "names are near if a run of whole words in one is like the other" {
+  (a, b, is_near) = each(
+    ("County School Board", "Schoolboard", true),
+    ("Mayor Lina Ortíz", "Lina Ortiz", true),
+    ("New New York Times", "new york", true),
+    ("Hawaiʻi Electric", "Hawaii", true),
+    ("Mayor Lina Ortíz", "Mayor Tom Ortiz", false),
+    ("Mayor Lina Ortíz", "Mayor Ortiz", false),
+    ("Walmart", "art", false),
+    ("Modern Arts", "modern art", false),
+    ("Schoolboard Vote", "Board Vote", false),
+  )
+  expect name(a).is_near(name(b)) == is_near and name(b).is_near(name(a)) == is_near
+}
+
+// These words often run together into one another.
+type Word = a | b | ab | ba
+
+fn phrase(words: [Word]) -> Name { name(words.map(word => "{word.name}").join(" ")) }
+
+fn has_run(words: [Word], other: Name) -> Bool {
+  for first in 0..words.size {
+    for last in first..words.size {
+      if phrase(words[first..=last]).is_like(other) { return true }
+    }
+  }
+
+  false
+}
+
+test "nearness agrees with trying every run of words" (long: [Word; 5], short: [Word; 2]) {
+  (one, other) = (long[..each(1..=5)], short[..each(1, 2)])
+  expect phrase(one).is_near(phrase(other))
+    == (has_run(one, phrase(other)) or has_run(other, phrase(one)))
+}

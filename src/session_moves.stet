@@ -20,6 +20,7 @@ fn Session.assign(edit self, id: Id<Story>) -> Text {
     fail Mistake { message: "No editor on the desk can take {slug}." }
   }
 
+  dialog.say(subject_views.near_misses(@desk, id, editors))
   editor = @pick_editor("Editor for {slug}?", editors)
   @desk.assign(id, editor)
   views.position(@desk, id)

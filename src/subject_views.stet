@@ -1,8 +1,10 @@
 // The text that shows how far conflicts reach.
+import idmap { Id }
 import unicode
-import ./desk { Desk }
+import ./desk { Desk, Editor }
 import ./links { Links }
 import ./names { Name }
+import ./stories { Story }
 import ./views
 
 data Row {
@@ -69,6 +71,30 @@ pub fn lost_reach(desk: Desk, kept: Links) -> Text {
 
   // A conflict may have been declared in two spellings.
   Set.of(lines).keys().join("\n")
+}
+
+// Has a line for each of these editors whose conflict reaches a subject near one of the story's.
+pub fn near_misses(desk: Desk, id: Id<Story>, editors: [Id<Editor>]) -> Text {
+  // Each spelling is tried, since they may not agree on where the words end.
+  known = desk.subjects()
+  neighbors = desk.stories.at(id).subjects
+    .map(subject => (subject, known.filter(one => one.is_near(subject))))
+  offered = editors.map(editor => desk.editors.at(editor).name).sorted()
+  offered.filter_map(editor => near_miss(desk, editor, neighbors)).join("\n")
+}
+
+// `neighbors` has each of the story's subjects, with those that are near it.
+fn near_miss(desk: Desk, editor: Name, neighbors: [(Name, List<Name>)]) -> Text? {
+  for declared in desk.conflicts_of(editor) {
+    reach = desk.links.reach(declared)
+    for (subject, near) in neighbors {
+      if near.any(one => reach.has(one.letters)) {
+        return "{editor} may have a conflict with {subject}, having declared {declared}."
+      }
+    }
+  }
+
+  none
 }
 
 // Finds the spelling that each subject is shown by, from its letters. They're in name order.
