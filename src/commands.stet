@@ -44,6 +44,12 @@ pub fn parse(line: Str) -> (Command, Text) {
   (command, operand)
 }
 
+// Whether a line that's still being typed has got as far as a command's SUBJECT.
+pub fn is_at_subject(typed: Str) -> Bool {
+  (word, rest) = typed.trim_start().cut(' ')
+  rest is not none and Command.from_name(word.lower_ascii())?.operand == "SUBJECT"
+}
+
 pub fn help() -> Text {
   rows: List<List<Text>> =
     Command.all.map(command => ["{command.name} {command.operand}", "{command.summary}"])

@@ -29,10 +29,11 @@ fn can_draw() -> Bool {
   terminal.prompt(_ => true) catch terminal.NoTerminal {} { false }
 }
 
-// Returns none when the input has ended. Tab completes any of `words`.
-pub fn Dialog.read_command(edit self, words: [Text]) -> Text? {
+// Returns none when the input has ended. Tab completes any of the words that `words_for` gives for
+// the line so far.
+pub fn Dialog.read_command(edit self, words_for: fn(Str) -> List<Text>) -> Text? {
   if not @has_terminal { return unicode.trim(try @read_plain_line()) }
-  match @edit_line("desk>", words) {
+  match @edit_line("desk>", words_for) {
     :text(typed) => unicode.trim(typed)
     :interrupted => ""
     :eof => none
@@ -85,7 +86,7 @@ pub fn Dialog.confirm(edit self, question: Str) -> Bool {
 
 fn Dialog.read_answer(edit self, question: Str, words: [Text]) -> Text {
   if @has_terminal {
-    :text(typed) = @edit_line(question, words) else fail canceled
+    :text(typed) = @edit_line(question, _ => words) else fail canceled
     return typed
   }
 
@@ -99,10 +100,10 @@ fn Dialog.read_plain_line(edit self) -> Text? {
   line.utf8() else fail Unanswered { why: "That isn't UTF-8." }
 }
 
-fn Dialog.edit_line(edit self, label: Str, words: [Text]) -> prompt.LineResult {
+fn Dialog.edit_line(edit self, label: Str, words_for: fn(Str) -> List<Text>) -> prompt.LineResult {
   edit line = @lines.get_or_insert(label, prompt.Input.new("{label} ", []))
   terminal.prompt(screen => with screen_io.ScreenIo = screen {
-    line.read(complete: typed => term_ui.completions(typed, word_breaks, words))
+    line.read(complete: typed => term_ui.completions(typed, word_breaks, words_for(typed)))
   })
 }
 

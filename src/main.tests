@@ -977,6 +977,19 @@ test "at a terminal, subjects that are pasted on two lines aren't run together" 
   })
 }
 
+test "at a terminal, Tab completes subjects where one is wanted, and not elsewhere" with scenarios {
+  with_desk(() => {
+    app = evening_at_terminal()
+    press(app, "under wea\t\rstocks, tax\t\r", "weather is under taxes.\ndesk>")
+    press(app, "same\rsto\t\rsch\t\r", "stocks is the same as school-board.\ndesk>")
+    press(app, "unlink sto\t\rtaxes, wea\t\r", "Give one subject, with no commas.\nUnlink from:")
+    press(app, "wea\t\r", "Unlink stocks from weather? [y/N]")
+    press(app, "y\r", "Unlinked.\ndesk>")
+    press(app, "back sto\t\r", "No: that story is waiting to be assigned.\ndesk>")
+    expect screen(app).contains("desk> back storm")
+  })
+}
+
 test "at a terminal, a no to a lifted embargo asks for it again" with scenarios {
   (command, reply) = each(
     ("file fire\rAP\rpolice\r23:30\r", "Embargo   Tue 00:01\nState     filed\nEditor    -"),

@@ -68,7 +68,7 @@ pub fn Session.step(edit self) -> Text? {
 
   if @is_closed { return none }
   {
-    line = try @dialog.read_command(@command_words())
+    line = try @dialog.read_command(typed => command_words(@desk, typed))
     if line.is_empty() { return "" }
     (command, operand) = commands.parse(line)
     @run(command, operand)
@@ -127,18 +127,20 @@ fn Session.name_from(edit self, operand: Str, question: Str, known: [Text] = [])
 
 fn Session.ask_subjects(edit self, question: Str = "Subjects:") -> List<Name> {
   hint = "Give one subject or more, with commas between them."
-  @dialog.ask(question, hint, names.parse_list, @subjects())
+  @dialog.ask(question, hint, names.parse_list, subject_words(@desk))
 }
 
 // These are the words that Tab completes.
-fn Session.command_words(self) -> List<Text> {
-  Set.of(Command.all.map(command => "{command.name}") + @slugs() + @editor_names()).keys()
+fn command_words(desk: Desk, typed: Str) -> List<Text> {
+  if commands.is_at_subject(typed) { return subject_words(desk) }
+  Set.of(Command.all.map(command => "{command.name}") + slug_words(desk) + editor_words(desk))
+    .keys()
 }
 
-fn Session.slugs(self) -> List<Text> { @desk.stories.values.map(story => story.slug.spelling) }
+fn slug_words(desk: Desk) -> List<Text> { desk.stories.values.map(story => story.slug.spelling) }
 
-fn Session.editor_names(self) -> List<Text> {
-  @desk.editors.values.map(editor => editor.name.spelling)
+fn editor_words(desk: Desk) -> List<Text> {
+  desk.editors.values.map(editor => editor.name.spelling)
 }
 
-fn Session.subjects(self) -> List<Text> { @desk.subjects().map(subject => subject.spelling) }
+fn subject_words(desk: Desk) -> List<Text> { desk.subjects().map(subject => subject.spelling) }

@@ -31,7 +31,7 @@ fn Session.declare_conflicts(edit self, editor: Id<Editor>) -> Text {
 
 // Only a whole name will do, since a part of one may be the whole name of someone who's away.
 fn Session.choose_editor(edit self, operand: Str) -> Id<Editor> {
-  typed = @name_from(operand, "Editor:", @editor_names())
+  typed = @name_from(operand, "Editor:", editor_words(@desk))
   @desk.find_editor(typed) else fail Mistake { message: views.no_such_editor(@desk, typed) }
 }
 

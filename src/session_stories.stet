@@ -201,7 +201,7 @@ fn Session.read_embargo(edit self) -> Moment? {
 
 // Finds a story by its slug or a part of it, and shows a menu if that fits several.
 fn Session.choose_story(edit self, operand: Str) -> Id<Story> {
-  typed = @name_from(operand, "Slug:", @slugs())
+  typed = @name_from(operand, "Slug:", slug_words(@desk))
   if @desk.find_story(typed) is some(id) { return id }
   found = ranking.matching(@desk, typed)
   match found {
