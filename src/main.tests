@@ -1272,6 +1272,12 @@ const full_night: List<Step> = [
   :assign(:budget_cuts, :joanna),
   :tag(:budget_cuts, :cocoa, :cocoa),
   :leave(:joanna),
+  :link(:steel, :under, :schools, :steel),
+  :link(:steel, :under, :cocoa, :cocoa),
+  :link(:schools, :same, :steel, :steel),
+  :unlink(:steel, :schools, false),
+  :unlink(:steel, :schools, true),
+  :unlink(:schools, :cocoa, true),
 ]
 
 test "a full night is all there after a restart, however the run ended" with scenarios {

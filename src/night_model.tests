@@ -32,6 +32,7 @@ pub table Words | typed: Str {
 // Hours count from the start of Monday, so these run past midnight.
 pub type Hour = Int where 22 <= it <= 25
 pub type Embargo = no_embargo | dated(Hour, is_meant: Bool) | undated(Hour)
+pub type Tie = under | same
 pub type Ending = quit | killed | power_cut
 
 pub type Step =
@@ -50,6 +51,8 @@ pub type Step =
   | join(Person)
   | leave(Person)
   | conflict(Person, Topic, Topic)
+  | link(Topic, Tie, Topic, Topic)
+  | unlink(Topic, Topic, is_yes: Bool)
   | set_clock(Hour)
   | restart(Ending)
 
@@ -73,6 +76,8 @@ pub type Model {
   stories: Map<Slug, PlainStory> = Map(),
   people: Set<Person> = Set(),
   conflicts: List<(BareName, Topic)> = [],
+  // A `same` is here both ways round.
+  links: Set<(Topic, Tie, Topic)> = Set(),
 }
 
 pub fn Model.new() -> Model { Model {} }
@@ -81,10 +86,11 @@ pub fn Model.new() -> Model { Model {} }
 // each question that it should be asked. A command that's refused asks nothing.
 pub fn Model.take_step(edit self, step: Step) -> List<Text> {
   typed = @run(step)
+  barring = @barring()
   for slug in Slug.all {
     edit story = @stories.get(slug) else continue
     person = story.editor else continue
-    is_barred = story.topics.any(topic => @conflicts.has((person.bare, topic)))
+    is_barred = story.topics.any(topic => barring.has((person, topic)))
     if is_barred or not @people.has(person) or story.place is :filed | :released {
       story.editor = none
     }
@@ -96,6 +102,20 @@ pub fn Model.take_step(edit self, step: Step) -> List<Text> {
 // These are in the order that they were declared.
 fn Model.conflicts_of(self, person: Person) -> List<Topic> {
   @conflicts.filter(((bare, _)) => bare == person.bare).map(((_, topic)) => topic)
+}
+
+// No chain needs more links than there are topics.
+fn Model.reaches(self, from: Topic, to: Topic, steps: Int = Topic.all.size) -> Bool {
+  from == to
+    or (steps > 0
+      and @links.any(((lower, _, upper)) => lower == to and @reaches(from, upper, steps - 1)))
+}
+
+// Pairs each person with each topic that one of their conflicts reaches.
+fn Model.barring(self) -> List<(Person, Topic)> {
+  Person.all
+    .flat_map(person => Topic.all.map(topic => (person, topic)))
+    .filter(((person, topic)) => @conflicts_of(person).any(declared => @reaches(declared, topic)))
 }
 
 fn Model.run(edit self, step: Step) -> List<Text> {
@@ -139,6 +159,23 @@ fn Model.run(edit self, step: Step) -> List<Text> {
       for topic in [first, second] { @conflicts.push_unique((person.bare, topic)) }
       ["conflict {person.shown}", "{first.declared}; {second.declared}"]
     }
+    :link(topic, tie, first, second) => {
+      if topic != first and topic != second {
+        for other in [first, second] {
+          @links.add((topic, tie, other))
+          if tie is :same { @links.add((other, tie, topic)) }
+        }
+      }
+
+      ["{tie.name} {topic.tagged}", "{first.tagged}, {second.tagged}"]
+    }
+    :unlink(topic, other, is_yes) => {
+      typed: List<Text> = ["unlink {topic.declared}", "{other.declared}"]
+      kept = @links.filter(((a, _, b)) => (a, b) != (topic, other) and (b, a) != (topic, other))
+      if kept == @links { return typed }
+      if is_yes { @links = kept }
+      typed + [yes_or_no(is_yes)]
+    }
     :set_clock(hour) => {
       @now = hour
       []
@@ -154,13 +191,13 @@ fn Model.run_on_story(edit self, command: Str, typed: Slug, step: Step) -> List<
 }
 
 fn Model.answer(edit self, slug: Slug, step: Step) -> List<Text> {
+  barring = @barring()
   edit story = @stories.get(slug) else return []
   if story.place is :released { return [] }
   held_until = story.held_until(@now)
   match step {
     :assign(_, person) => {
-      offered =
-        @people.filter(one => not story.topics.any(topic => @conflicts.has((one.bare, topic))))
+      offered = @people.filter(one => not story.topics.any(topic => barring.has((one, topic))))
       if offered.is_empty() { return [] }
       if offered.has(person) {
         story.editor = person
@@ -254,7 +291,8 @@ fn yes_or_no(is_yes: Bool) -> Text {
 
 // Returns commands that change nothing, and that between them show all that the desk knows.
 pub fn Model.survey(self) -> List<Text> {
-  @by_deadline().map(((slug, _)) => "find {slug.shown}") + ["list", "editors", "next", ""]
+  @by_deadline().map(((slug, _)) => "find {slug.shown}")
+    + ["list", "editors", "subjects", "next", ""]
 }
 
 // Returns the lines that the survey should print, with one space between words.
@@ -262,6 +300,7 @@ pub fn Model.report(self) -> List<Text> {
   @by_deadline().flat_map(((slug, story)) => card(slug, story) + @cautions(story))
     + @story_list()
     + @editor_list()
+    + @subject_list()
     + @menu()
 }
 
@@ -295,8 +334,14 @@ fn Model.cautions(self, story: PlainStory) -> List<Text> {
   var shown = List<Text>()
   for (step, who) in [("Edited", story.edited_by), ("Headline", story.headline_by)] {
     person = who else continue
-    topic = @conflicts_of(person).filter(one => story.topics.has(one)).first() else continue
-    shown.push("Caution {step} by {person.shown}, who has a conflict with {topic.barred}.")
+    for topic in @conflicts_of(person) {
+      reached = story.topics.first_where(one => @reaches(topic, one)) else continue
+      covers = if story.topics.has(topic) { "" } else { ", which covers {reached.shown}" }
+      shown.push(
+        "Caution {step} by {person.shown}, who has a conflict with {topic.barred}{covers}."
+      )
+      break
+    }
   }
 
   shown
@@ -324,6 +369,31 @@ fn Model.editor_list(self) -> List<Text> {
     topics = @conflicts_of(person).map(topic => "{topic.barred}")
     "{person.shown} {listed(slugs.map(slug => "{slug.shown}"))} {listed(topics)}"
   })
+}
+
+fn Model.subject_list(self) -> List<Text> {
+  rows = Topic.all.sorted_by(topic => topic.shown).filter_map(topic => @subject_row(topic))
+  if rows.is_empty() { return ["No subjects are on the desk."] }
+  ["SUBJECT STORIES BARS LINKS"] + rows
+}
+
+fn Model.subject_row(self, topic: Topic) -> Text? {
+  // Stories and links have the spelling that comes first in name order.
+  is_tagged_or_linked = @stories.any((_, story) => story.topics.has(topic))
+    or @links.any(((a, _, b)) => a == topic or b == topic)
+  if not is_tagged_or_linked and not @conflicts.any(((_, one)) => one == topic) { return none }
+  subject = if is_tagged_or_linked { topic.shown } else { topic.barred }
+  count = @stories.count((_, story) => story.place is not :released and story.topics.has(topic))
+  barred = Person.all.filter(person => @people.has(person) and @barring().has((person, topic)))
+  var parts = List<Text>()
+  for (tie, words) in [(Tie.same, "same as"), (Tie.under, "under")] {
+    others =
+      Topic.all.filter(other => @links.has((topic, tie, other))).map(other => "{other.shown}")
+    if not others.is_empty() { parts.push("{words} {listed(others.sorted())}") }
+  }
+
+  linked = if parts.is_empty() { "-" } else { parts.join("; ") }
+  "{subject} {count} {listed(barred.map(person => "{person.shown}"))} {linked}"
 }
 
 // The survey leaves the menu by a blank line.

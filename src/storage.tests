@@ -81,18 +81,36 @@ type Step =
   | spike(Slug)
   | join_or_leave(Person)
   | conflict(Person, Topic)
+  | put_under(Topic)
+  | unlink
   | restart
 
 // `place` counts the states, from 0 for filed to 4 for released.
 data PlainStory { topics: List<Topic>, embargo: Minute?, place: Int = 0, editor: Person? = none }
-data Model { stories: Map<Slug, PlainStory>, people: Set<Person>, conflicts: Set<(Person, Topic)> }
+
+data Model {
+  stories: Map<Slug, PlainStory>,
+  people: Set<Person>,
+  conflicts: Set<(Person, Topic)>,
+  narrower: Set<Topic> = Set(),  // These are under the other topic.
+}
+
+fn Topic.other(self) -> Topic {
+  if self is :taxes { :parks } else { :taxes }
+}
+
+fn Model.barring(self) -> Set<(Person, Topic)> {
+  reached = @conflicts.map(((person, topic)) => (person, topic.other()))
+  Set.of(@conflicts.keys() + reached.filter(((_, topic)) => @narrower.has(topic)))
+}
 
 fn Model.take_step(edit self, step: Step) {
+  barred_before = @barring()
   match step {
     :file(slug, topic, embargo) =>
       _ = @stories.get_or_insert(slug, PlainStory { topics: [topic], embargo })
     :assign(slug, person) => if edit @stories.get(slug) is some(story) and story.place < 4 {
-      if @people.has(person) and not story.topics.any(topic => @conflicts.has((person, topic))) {
+      if @people.has(person) and not story.topics.any(topic => barred_before.has((person, topic))) {
         story.editor = person
         story.place = max(story.place, 1)
       }
@@ -114,13 +132,16 @@ fn Model.take_step(edit self, step: Step) {
       @people.retain(other => other != person)
     }
     :conflict(person, topic) => @conflicts.add((person, topic))
+    :put_under(topic) => @narrower.add(topic)
+    :unlink => @narrower.clear()
     :restart => {}
   }
 
+  barred = @barring()
   for slug in @stories.keys() {
     edit story = @stories.get(slug) else continue
     person = story.editor else continue
-    is_barred = story.topics.any(topic => @conflicts.has((person, topic)))
+    is_barred = story.topics.any(topic => barred.has((person, topic)))
     if is_barred or not @people.has(person) or story.place is 0 | 4 { story.editor = none }
   }
 }
@@ -151,6 +172,8 @@ fn take_step(edit desk: Desk, step: Step) {
       none => _ = desk.add_editor(name(person.name))
     }
     :conflict(person, topic) => _ = desk.declare(conflict(person.name, topic.name))
+    :put_under(topic) => _ = desk.link([under(topic.name, topic.other().name)])
+    :unlink => desk.unlink(name("taxes"), name("parks"))
     :restart => desk = decode(encode(desk)) catch _ { panic("a saved desk can't be read back") }
   }
 }
