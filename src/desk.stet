@@ -258,8 +258,7 @@ pub fn Desk.declare(edit self, conflict: Conflict) -> List<Id<Story>> {
   claim identical(@stories, old @stories)
   claim only_frees_barred(old self, self)
 
-  reach = @links.reach(conflict.subject)
-  freed = @free_stories(conflict, reach)
+  freed = free_stories(edit @assignments, @editors, @stories, conflict, @links)
   @conflicts.push_unique(conflict)
   freed.map(((id, _)) => id)
 }
@@ -272,13 +271,23 @@ pub fn Desk.link(edit self, given: [Link]) -> List<(Id<Story>, Bar)> {
   claim identical(@stories, old @stories)
   claim only_frees_barred(old self, self)
 
-  var links = copy @links, freed = List<(Id<Story>, Bar)>()
-  for link in given { links.add(link) }
-  for conflict in copy @conflicts {
-    freed.append(@free_stories(conflict, links.reach(conflict.subject)))
+  for link in given { @links.add(link) }
+  var freed = List<(Id<Story>, Bar)>()
+  for done, conflict in @conflicts {
+    invariant @assignments.joins(@editors, @stories)
+    invariant every id: Id<Story> {
+      @assignments.owner_of(id)
+        == if (old @assignments).owner_of(id) is some(editor)
+            and is_impartial(@editors.at(editor), @stories.at(id), @conflicts[..done], @links) {
+              some(editor)
+            } else {
+              none
+            }
+    }
+
+    freed.append(free_stories(edit @assignments, @editors, @stories, conflict, @links))
   }
 
-  @links = links
   freed
 }
 
@@ -290,14 +299,40 @@ pub fn Desk.unlink(edit self, a: Name, b: Name) {
   @links = @links.without(a, b)
 }
 
-// Takes the conflict's editor off each story that has a subject in `reach`, and returns those.
-fn Desk.free_stories(edit self, conflict: Conflict, reach: Set<Text>) -> List<(Id<Story>, Bar)> {
+// Takes the conflict's editor off each story that it reaches, and returns those. It runs partway
+// through a change, so it can't be given the whole desk.
+fn free_stories(
+  edit assignments: Groups<Editor, Story>,
+  editors: IdMap<Editor>,
+  stories: IdMap<Story>,
+  conflict: Conflict,
+  links: Links,
+) -> List<(Id<Story>, Bar)> {
+  proved require assignments.joins(editors, stories)
+
+  claim assignments.joins(editors, stories)
+  claim every id: Id<Story> {
+    was = (old assignments).owner_of(id)
+    is_barred = was is some(editor) and bars(conflict, editors.at(editor), stories.at(id), links)
+    assignments.owner_of(id) == if is_barred { none } else { was }
+  }
+
+  reach = links.reach(conflict.subject)
+  ids = stories.ids()
   var freed = List<(Id<Story>, Bar)>()
-  for id in @stories.ids() {
-    editor = @assignments.owner_of(id) else continue
-    if not conflict.editor.is_like(@editors.at(editor).name) { continue }
-    bar = conflict.bar_from(@stories.at(id), reach) else continue
-    _ = @assignments.remove_member(id)
+  for done, id in ids {
+    invariant assignments.joins(editors, stories)
+    invariant every other: Id<Story> {
+      was = (old assignments).owner_of(other)
+      is_barred =
+        was is some(editor) and bars(conflict, editors.at(editor), stories.at(other), links)
+      assignments.owner_of(other) == if is_barred and ids[..done].has(other) { none } else { was }
+    }
+
+    editor = assignments.owner_of(id) else continue
+    if not conflict.editor.is_like(editors.at(editor).name) { continue }
+    bar = conflict.bar_from(stories.at(id), reach) else continue
+    _ = assignments.remove_member(id)
     freed.push((id, bar))
   }
 

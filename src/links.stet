@@ -3,6 +3,8 @@
 import graph
 import ./names { Name }
 
+part proofs/links
+
 pub table Relation | phrase: Str   | question: Str {
   under            | "under"       | "Under:"
   same             | "the same as" | "Same as:"
@@ -13,9 +15,13 @@ pub data Link { subject: Name, relation: Relation, other: Name }
   where not subject.is_like(other), "a subject can't be linked to itself"
 
 // Whether a conflict that reaches `from` goes straight on to `to`. It never goes up an `under`.
-pub spec fn carries(link: Link, from: Str, to: Str) -> Bool {
+spec fn carries(link: Link, from: Str, to: Str) -> Bool {
   (link.other.letters == from and link.subject.letters == to)
     or (link.relation is :same and link.subject.letters == from and link.other.letters == to)
+}
+
+spec fn leads(links: [Link], from: Str, to: Str) -> Bool {
+  any link in links { carries(link, from, to) }
 }
 
 spec fn reaches_within(links: [Link], from: Str, to: Str, steps: Int) -> Bool {
@@ -34,6 +40,7 @@ spec data Steps { count: Int }
 // A conflict reaches its own subject, and any that's under or the same as one that it reaches,
 // however long the chain.
 pub spec fn reaches(links: [Link], from: Str, to: Str) -> Bool {
+  opaque
   any steps: Steps { reaches_within(links, from, to, steps.count) }
 }
 
@@ -51,6 +58,11 @@ pub fn Link.joins(self, a: Name, b: Name) -> Bool {
 
 // `onward` gives the subjects that each one passes a conflict straight on to.
 pub type Links { pub readonly all: List<Link> = [], onward: Map<Text, List<Text>> = Map() }
+  claim every from: Text {
+    every to: Text {
+      (@onward.get(from) is some(next) and next.has(to)) == leads(@all, from, to)
+    }
+  }
 
 pub fn Links.new() -> Links { Links {} }
 
@@ -67,10 +79,25 @@ pub fn Links.add(edit self, link: Link) {
 pub fn Links.without(self, a: Name, b: Name) -> Links {
   claim every link in @all { result.all.has(link) == not link.joins(a, b) }
   claim every link in result.all { @all.has(link) }
+  claim every from: Text {
+    every to: Text {
+      if reaches(result.all, from, to) { reaches(@all, from, to) }
+    }
+  }
 
   var kept = Links()
   for link in @all {
     if not link.joins(a, b) { kept.push(link) }
+  }
+
+  prove every from: Text {
+    every steps: Steps {
+      every to: Text {
+        if reaches_within(kept.all, from, to, steps.count) { reaches(@all, from, to) }
+      }
+    }
+  } by {
+    more_links_reach_as_far(kept.all, @all, from, steps.count)
   }
 
   kept
@@ -88,5 +115,15 @@ fn Links.push(edit self, link: Link) {
 pub fn Links.reach(self, subject: Name) -> Set<Text> {
   claim every to: Text { result.has(to) == reaches(@all, subject.letters, to) }
 
-  graph.reachable([subject.letters], from => @onward.get(from) else [])
+  found = graph.reachable([subject.letters], from => @onward.get(from) else [])
+  proof all_are_reached(@all, subject.letters, found.keys(), found.size)
+  prove every steps: Steps {
+    every to: Text {
+      if reaches_within(@all, subject.letters, to, steps.count) { found.has(to) }
+    }
+  } by {
+    none_is_missed(@all, subject.letters, found, steps.count)
+  }
+
+  found
 }
