@@ -131,7 +131,12 @@ pub type Desk {
     every link in (old @links).all { @links.all.has(link) }
   }
 
-spec fn is_impartial(editor: Editor, story: Story, conflicts: [Conflict], links: Links) -> Bool {
+pub spec fn is_impartial(
+  editor: Editor,
+  story: Story,
+  conflicts: [Conflict],
+  links: Links,
+) -> Bool {
   every conflict in conflicts { not bars(conflict, editor, story, links) }
 }
 
@@ -139,6 +144,21 @@ spec fn bars(conflict: Conflict, editor: Editor, story: Story, links: Links) -> 
   conflict.editor.is_like(editor.name) and any subject in story.subjects {
     reaches(links.all, conflict.subject.letters, subject.letters)
   }
+}
+
+// Without going by `reaches`: nobody has a story on a subject that they declared, or on one that
+// the slot has put under it or made the same as it.
+pub proof fn plain_conflicts_bar(desk: Desk, id: Id<Story>, conflict: Conflict, subject: Name) {
+  require desk.conflicts.has(conflict)
+  require desk.stories.get(id) is some(story) and story.subjects.has(subject)
+  require subject.is_like(conflict.subject)
+    or desk.links.has(subject, :under, conflict.subject)
+    or desk.links.has(subject, :same, conflict.subject)
+    or desk.links.has(conflict.subject, :same, subject)
+
+  claim if holder(desk, id) is some(name) { not conflict.editor.is_like(name) }
+
+  links.reaches_next_door(desk.links, conflict.subject, subject)
 }
 
 // Nobody has lost a story that they may still have.
@@ -205,6 +225,17 @@ pub fn Desk.conflict_between(self, editor: Id<Editor>, id: Id<Story>) -> Bar? {
 // Finds the first conflict declared that reaches the story. The editor may have left.
 pub fn Desk.first_conflict(self, editor: Editor, story: Story) -> Bar? {
   claim (result is none) == is_impartial(editor, story, @conflicts, @links)
+
+  // The reason that's given is true.
+  claim if result is some(bar) {
+    @conflicts.has(bar.conflict)
+      and bar.conflict.editor.is_like(editor.name)
+      and match bar.covered {
+        some(subject) => story.subjects.has(subject)
+          and reaches(@links.all, bar.conflict.subject.letters, subject.letters)
+        none => story.subjects.any(subject => bar.conflict.subject.is_like(subject))
+      }
+  }
 
   first_bar(editor, story, @conflicts, @links)
 }

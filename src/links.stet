@@ -44,6 +44,16 @@ pub spec fn reaches(links: [Link], from: Str, to: Str) -> Bool {
   any steps: Steps { reaches_within(links, from, to, steps.count) }
 }
 
+// A subject that's under nothing, and has no other name, is only reached by a conflict with it. So
+// putting subjects under it never bars anyone from it.
+pub proof fn never_goes_up(links: [Link], from: Name, top: Name) {
+  require every link in links {
+    not link.subject.is_like(top) and not (link.relation is :same and link.other.is_like(top))
+  }
+
+  claim if reaches(links, from.letters, top.letters) { from.is_like(top) }
+}
+
 // Whether this is that link, however it was typed.
 pub fn Link.says(self, subject: Name, relation: Relation, other: Name) -> Bool {
   @relation == relation

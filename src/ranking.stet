@@ -1,6 +1,6 @@
 // The lists that the slot picks from, each with the likeliest choice first.
 import idmap { Id }
-import ./desk { Desk, Editor }
+import ./desk { Desk, Editor, is_impartial }
 import ./names { Name }
 import ./stories { Story }
 
@@ -34,6 +34,14 @@ pub fn matching(desk: Desk, part: Name) -> List<Id<Story>> {
 
 // Returns the editors who have no conflict with the story, those with the fewest stories first.
 pub fn editors_for(desk: Desk, story: Id<Story>) -> List<Id<Editor>> {
+  require desk.stories.has(story)
+
+  claim every id: Id<Editor> {
+    result.has(id)
+      == (desk.editors.get(id) is some(editor)
+        and is_impartial(editor, desk.stories.at(story), desk.conflicts, desk.links))
+  }
+
   desk.editors.ids()
     .filter(editor => desk.conflict_between(editor, story) is none)
     .sorted_by(editor => (desk.stories_of(editor).size, desk.editors.at(editor).name))

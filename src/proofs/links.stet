@@ -38,6 +38,13 @@ proof fn reaches_on(links: [Link], from: Str, via: Str, to: Str) {
   }
 }
 
+pub proof fn reaches_next_door(links: Links, from: Name, to: Name) {
+  require to.is_like(from) or links.has(to, :under, from) or links.has(to, :same, from)
+  claim reaches(links.all, from.letters, to.letters)
+
+  reaches_in(links.all, from.letters, to.letters, Steps { count: 1 })
+}
+
 // The search misses nothing, since no link leads out of what it found.
 proof fn none_is_missed(links: [Link], from: Text, found: Set<Text>, steps: Int) {
   require found.has(from)
