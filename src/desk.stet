@@ -304,17 +304,8 @@ pub fn Desk.link(edit self, given: [Link]) -> List<(Id<Story>, Bar)> {
 
   for link in given { @links.add(link) }
   var freed = List<(Id<Story>, Bar)>()
-  for done, conflict in @conflicts {
+  for conflict in @conflicts {
     invariant @assignments.joins(@editors, @stories)
-    invariant every id: Id<Story> {
-      @assignments.owner_of(id)
-        == if (old @assignments).owner_of(id) is some(editor)
-            and is_impartial(@editors.at(editor), @stories.at(id), @conflicts[..done], @links) {
-              some(editor)
-            } else {
-              none
-            }
-    }
 
     freed.append(free_stories(edit @assignments, @editors, @stories, conflict, @links))
   }

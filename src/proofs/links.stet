@@ -14,7 +14,6 @@ proof fn all_are_reached(links: [Link], from: Str, found: [Text], count: Int) {
   if count == 0 { return }
   all_are_reached(links, from, found, count - 1)
   to = found[count - 1]
-  if to == from { reaches_in(links, from, to, Steps { count: 0 }) }
   prove every earlier in 0..count - 1 {
     if leads(links, found[earlier], to) { reaches(links, from, to) }
   } by {
