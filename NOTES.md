@@ -1,7 +1,11 @@
 # Notes
 
 ## Open questions about the spec
-None.
+- What should `handover` do with a story that the new editor is barred from? Its ticket gives them
+  all the stories, which rule 2 forbids. For now that story stays with its editor, and the rest are
+  handed over. The other way would be to refuse the whole handover.
+- Should `handover` warn of near misses? For now it doesn't: they go before the menu of editors, and
+  its ticket has no menu and no such line. So a handover skips a warning that `assign` would give.
 
 ## Rules that must always hold
 1. No story is released before its embargo lifts, and cutting an embargo short takes a yes.
@@ -14,9 +18,13 @@ None.
 8. A save doesn't replace a desk that this run hasn't seen.
 9. No story is given an embargo that has already lifted without a yes.
 10. A card always cautions when the story's recorded edit or headline is by someone with a conflict.
-11. `conflict` and `leave` only act on the editor whose whole name was typed.
+11. `conflict`, `leave` and `handover` only act on editors whose whole names were typed.
 12. An editor is only barred from a story that one of their conflicts reaches.
 13. A link is only removed after a yes to a question that names both its subjects.
+14. A handover moves no story forward or back.
+15. A handover only changes who has the stories that the first editor had, and only ever gives them to
+    the editor who was named.
+16. A handover leaves no story without an editor that had one before.
 
 ## Other rules
 - An embargo with no date is the next time that the clock shows it, so it never starts out lifted. A
@@ -63,8 +71,11 @@ None.
 - If an older saved desk gives a story to an editor whose conflict is only punctuated or accented
   differently, the editor is taken off it as the desk opens, with a line on standard error.
 - A story needs a source, a subject, a deadline, and an embargo or the word `none`.
-- A story keeps its editor until it's released, sent back to filed or reassigned. If the editor
-  leaves, it keeps its state and returns to the `next` menu.
+- A story keeps its editor until it's released, sent back to filed, reassigned or handed over. If the
+  editor leaves, it keeps its state and returns to the `next` menu.
+- `handover` has a line for each story that it hands over, in slug order. The stories that the new
+  editor is barred from come last, in slug order too, each with its barring line and who it stays with.
+- `handover` doesn't ask `To:` if the editor has no stories. Naming the same editor changes nothing.
 - A story that's sent back from ready needs its headline typed again.
 - Stories with the same deadline are in slug order. Editors are offered least busy first.
 - A whole slug wins over a part of a longer one. A part that fits several brings up a menu.
