@@ -14,6 +14,9 @@ pub data Conflict { editor: Name, subject: Name }
 // its first subject that the conflict reaches.
 pub data Bar { conflict: Conflict, covered: Name? = none }
 
+// The stories that changed hands, and those that didn't because the new editor is barred from them.
+pub data Handover { given: List<Id<Story>>, kept: Map<Id<Story>, Bar> }
+
 // `reach` is all that the conflict reaches.
 fn Conflict.bar_from(self, story: Story, reach: Set<Text>) -> Bar? {
   reached = try story.subjects.first_where(subject => reach.has(subject.letters))
@@ -381,6 +384,33 @@ pub fn Desk.assign(edit self, id: Id<Story>, editor: Id<Editor>) {
   if @conflict_between(editor, id) is some(bar) { fail Refusal.barred(bar) }
   if @stories.at(id).state is :filed { @stories.at(id).start_editing() }
   @assignments.put(editor, id)
+}
+
+// Gives `to` each of `from`'s stories that they aren't barred from. The others stay with `from`.
+pub fn Desk.hand_over(edit self, from: Id<Editor>, to: Id<Editor>) -> Handover {
+  require @editors.has(from), @editors.has(to)
+
+  had = copy @stories_of(from)
+  kept = @bars_among(to, had)
+  given = had.filter(id => not kept.has(id))
+  for id in given { @assignments.put(to, id) }
+  Handover { given, kept }
+}
+
+// Finds the first conflict declared that bars the editor from each of these stories. Asking
+// `conflict_between` about each would search the links again for every story.
+fn Desk.bars_among(self, editor: Id<Editor>, ids: [Id<Story>]) -> Map<Id<Story>, Bar> {
+  var found = Map<Id<Story>, Bar>()
+  for conflict in @conflicts {
+    if not conflict.editor.is_like(@editors.at(editor).name) { continue }
+    reach = @links.reach(conflict.subject)
+    for id in ids {
+      if found.has(id) { continue }
+      if conflict.bar_from(@stories.at(id), reach) is some(bar) { found[id] = bar }
+    }
+  }
+
+  found
 }
 
 // Fails unless the story can step forward from this state. One that has lost its editor waits for

@@ -53,6 +53,42 @@ test "an editor who leaves gives up their stories" {
   expect desk.editor_of(budget) is none
 }
 
+test "a handover gives one editor's stories to another, and changes nothing else" {
+  var desk = Desk()
+  ann = desk.add_editor(name("ann"))
+  bo = desk.add_editor(name("bo"))
+  cy = desk.add_editor(name("cy"))
+  budget = desk.add_story(story_about("budget", ["taxes"], embargo: at(30)))
+  cops = desk.add_story(story_about("cops", ["police"]))
+  storm = desk.add_story(story_about("storm", ["weather"]))
+  waiting = desk.add_story(story_about("waiting", ["parks"]))
+  for (id, editor) in [(budget, ann), (cops, bo), (storm, cy)] { desk.assign(id, editor) }
+  desk.finish_editing(budget)
+  before = copy desk.stories.values
+  expect desk.hand_over(ann, bo) == Handover { given: [budget], kept: Map() }
+  expect [budget, cops, storm, waiting].map(id => desk.editor_of(id)) == [bo, bo, cy, none]
+  expect desk.stories.values == before
+}
+
+test "a handover keeps back each barred story, for the first conflict declared" {
+  var desk = Desk()
+  ann = desk.add_editor(name("ann"))
+  jose = desk.add_editor(name("jose"))
+  (first, second) = (conflict("josé", "alphabet"), conflict("jose", "Nestlé"))
+  for declared in [conflict("cy", "weather"), first, second] { _ = desk.declare(declared) }
+  _ = desk.link([under("google", "alphabet"), same("google", "youtube")])
+  video = desk.add_story(story_about("video", ["nestle", "youtube"]))
+  storm = desk.add_story(story_about("storm", ["weather"]))
+  cocoa = desk.add_story(story_about("cocoa", ["jobs", "NESTLE"]))
+  for id in [video, storm, cocoa] { desk.assign(id, ann) }
+  kept = Map.of_pairs([
+    (video, Bar { conflict: first, covered: name("youtube") }),
+    (cocoa, Bar { conflict: second }),
+  ])
+  expect desk.hand_over(ann, jose) == Handover { given: [storm], kept }
+  expect [video, storm, cocoa].map(id => desk.editor_of(id)) == [ann, jose, ann]
+}
+
 test "a slug or an editor's name can't be used twice" {
   var desk = Desk()
   _ = desk.add_editor(name("ann"))

@@ -80,6 +80,7 @@ type Step =
   | embargo(Slug, Minute?)
   | spike(Slug)
   | join_or_leave(Person)
+  | hand_over(from: Person, to: Person)
   | conflict(Person, Topic)
   | put_under(Topic)
   | unlink
@@ -131,6 +132,11 @@ fn Model.take_step(edit self, step: Step) {
     :join_or_leave(person) => if not @people.add(person) {
       @people.retain(other => other != person)
     }
+    :hand_over(from, to) => for slug in @stories.keys() {
+      edit story = @stories.get(slug) else continue
+      is_barred = story.topics.any(topic => barred_before.has((to, topic)))
+      if story.editor == from and @people.has(to) and not is_barred { story.editor = to }
+    }
     :conflict(person, topic) => @conflicts.add((person, topic))
     :put_under(topic) => @narrower.add(topic)
     :unlink => @narrower.clear()
@@ -170,6 +176,11 @@ fn take_step(edit desk: Desk, step: Step) {
     :join_or_leave(person) => match desk.find_editor(name(person.name)) {
       some(editor) => _ = desk.remove_editor(editor)
       none => _ = desk.add_editor(name(person.name))
+    }
+    :hand_over(from, to) => {
+      giver = desk.find_editor(name(from.name)) else return
+      taker = desk.find_editor(name(to.name)) else return
+      _ = desk.hand_over(giver, taker)
     }
     :conflict(person, topic) => _ = desk.declare(conflict(person.name, topic.name))
     :put_under(topic) => _ = desk.link([under(topic.name, topic.other().name)])
