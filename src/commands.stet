@@ -20,6 +20,7 @@ pub table Command | operand: Str | summary: Str {
   editors         | ""           | "list the editors, their stories and their conflicts"
   join            | "NAME"       | "add an editor to the desk"
   leave           | "EDITOR"     | "take an editor off the desk"
+  handover        | "EDITOR"     | "give an editor's stories to another editor"
   conflict        | "EDITOR"     | "declare an editor's conflicts of interest"
   subjects        | ""           | "list the subjects, the editors that they bar and their links"
   under           | "SUBJECT"    | "put a subject under broader ones, whose conflicts then reach it"

@@ -922,6 +922,204 @@ test "spike removes an unreleased story, and clear the released ones" with scena
   with_desk(() => expect_dialog(transcript, after: released))
 }
 
+// Files a story about the news, and gives it to the editor.
+fn giving(slug: Str, editor: Str, subjects: Str = "news", embargo: Str = "none") -> Text {
+  filing(slug, subjects, "23:30", embargo) + "assign {slug}\n{editor}\n"
+}
+
+test "a handover gives all of an editor's stories to another, and is saved" with scenarios {
+  setup = "join Ann\njoin Bo\njoin Cy\n"
+    + ["obit", "fire", "budget"].map(slug => giving(slug, "ann")).join("")
+    + "edited obit\nedited fire\nheadline fire\nBig news\n"
+    + giving("cops", "bo")
+    + giving("weather", "cy")
+  transcript = """
+    > handover Ann
+    To:
+    > Bo
+    budget is being edited (bo).
+    fire is ready for release (bo).
+    obit is waiting for its headline (bo).
+    """
+  with_desk(() => {
+    expect_dialog(transcript, after: setup)
+    expect_dialog("""
+      > editors
+      EDITOR  STORIES                   CONFLICTS
+      ann     -                         -
+      bo      budget, cops, fire, obit  -
+      cy      weather                   -
+      > leave Ann
+      ann has left the desk.
+      > next
+      No story is waiting for an editor.
+      """)
+  })
+}
+
+test "a handover changes only the editor on a card, and the embargo still holds" with scenarios {
+  setup = "join Ann\njoin Bo\n"
+    + giving("jobs", "ann", embargo: "2099-01-08 06:00")
+    + "edited jobs\nback jobs\nCheck the rate\nedited jobs\nheadline jobs\nHiring slows\n"
+  card = """
+    > find jobs
+    Slug      jobs
+    From      AP
+    Subjects  news
+    Deadline  Mon 23:30
+    Embargo   2099-01-08 06:00
+    State     ready
+    Editor    ann
+    Headline  Hiring slows
+    Note      Check the rate
+    """
+  transcript = """
+    {card}
+    > handover Ann
+    To:
+    > Bo
+    jobs is ready for release (bo).
+    {card.replace("Editor    ann", "Editor    bo")}
+    > release jobs
+    No: that story is under embargo until 2099-01-08 06:00.
+    """
+  with_desk(() => expect_dialog(transcript, after: setup))
+}
+
+test "a handover leaves out stories that were released or sent back to filed" with scenarios {
+  setup = "join Ann\njoin Bo\n"
+    + giving("fire", "ann")
+    + "edited fire\nheadline fire\nBig news\nrelease fire\ny\n"
+    + giving("cops", "ann")
+    + "back cops\nNeeds a source\n"
+  transcript = """
+    > handover
+    Editor:
+    > ann
+    To:
+    > bo
+    budget is being edited (bo).
+    > list
+    SLUG    DUE        STATE     EDITOR  WATCH
+    budget  Mon 23:30  editing   bo
+    cops    Mon 23:30  filed     -       sent back
+    fire    Mon 23:30  released  -
+    """
+  with_desk(() => {
+    expect_dialog("> handover Ann\nann has no stories.", after: setup)
+    expect_dialog(transcript, after: giving("budget", "ann"))
+  })
+}
+
+test "a handover needs the whole names of two different editors" with scenarios {
+  transcript = """
+    > handover Ann
+    No editor on the desk is called ann. Type the whole name: anna.
+    > handover Anna
+    To:
+    > Bo
+    No editor on the desk is called bo. Type the whole name: bo-lee.
+    > handover Anna
+    To:
+    > Cy
+    No editor on the desk matches cy.
+    > handover Anna
+    To:
+    > ANNA
+    anna already has those stories.
+    > handover Anna
+    To:
+    The input ended. Nothing has changed.
+    """
+  with_desk(() => {
+    expect_dialog(transcript, after: "join Anna\njoin Bo Lee\n" + giving("budget", "anna"))
+    expect_dialog("""
+      > editors
+      EDITOR  STORIES  CONFLICTS
+      anna    budget   -
+      bo-lee  -        -
+      """)
+  })
+}
+
+test "stories can be handed back, and count in the menu of editors" with scenarios {
+  setup = "join Ann\njoin Bo\n"
+    + giving("budget", "ann")
+    + giving("cops", "bo")
+    + filing("fire", "news", "23:30")
+  transcript = """
+    > handover Ann
+    To:
+    > Bo
+    budget is being edited (bo).
+    > handover Bo
+    To:
+    > Ann
+    budget is being edited (ann).
+    cops is being edited (ann).
+    > assign fire
+    1.  bo   0 stories
+    2.  ann  2 stories
+    Editor for fire?
+    > 1
+    fire is being edited (bo).
+    """
+  with_desk(() => expect_dialog(transcript, after: setup))
+}
+
+test "a story that the new editor is barred from stays where it is, and says why" with scenarios {
+  setup = "join Ann\njoin Bo\njoin Cy\nconflict Bo\nAlphabet, Nestlé\nunder YouTube\nAlphabet\n"
+    + giving("video", "ann", subjects: "jobs, YouTube")
+    + giving("fire", "ann")
+    + giving("cocoa", "ann", subjects: "NESTLE")
+  barred = """
+    bo has a conflict with nestlé.
+    cocoa stays with ann.
+    bo has a conflict with alphabet, which covers youtube.
+    video stays with ann.
+    """
+  transcript = """
+    > handover Ann
+    To:
+    > Bo
+    fire is being edited (bo).
+    {barred}
+    > handover Ann
+    To:
+    > Bo
+    {barred}
+    """
+  with_desk(() => {
+    expect_dialog(transcript, after: setup)
+    expect_dialog("""
+      > handover Ann
+      To:
+      > Cy
+      cocoa is being edited (cy).
+      video is being edited (cy).
+      """)
+  })
+}
+
+test "a handover doesn't hide who edited a story" with scenarios {
+  setup = "join Ann\njoin Bo\n"
+    + giving("merger", "ann", subjects: "acme")
+    + "edited merger\nhandover Ann\nBo\nheadline merger\nBig news\nconflict Ann\nacme\n"
+  with_desk(() => {
+    expect run_command("", input: "{setup}find merger\n").stdout.ends_with("""
+      Editor    bo
+      Headline  Big news
+      Caution   Edited by ann, who has a conflict with acme.
+
+      """)
+  })
+}
+
+test "help lists handover after leave" {
+  listed = commands.help().lines().map(line => "{line.cut(' ').0}").join(" ")
+  expect listed.contains(" leave handover ")
+}
+
 // Types the keys at a terminal, and waits for the screen to end with the text.
 fn press(app: HostProcess, keys: Str, expected: Str) {
   app.type_text(keys)
@@ -987,6 +1185,17 @@ test "at a terminal, Tab completes subjects where one is wanted, and not elsewhe
     press(app, "y\r", "Unlinked.\ndesk>")
     press(app, "back sto\t\r", "No: that story is waiting to be assigned.\ndesk>")
     expect screen(app).contains("desk> back storm")
+  })
+}
+
+test "at a terminal, Tab completes both editors of a handover" with scenarios {
+  asking = each("handover an\t\r", "handover\ran\t\r")
+  with_desk(() => {
+    app = evening_at_terminal()
+    press(app, "assign storm\r", "bo   0 stories")
+    press(app, "\r", "storm is being edited (ann).\ndesk>")
+    press(app, asking, "To:")
+    press(app, "b\t\r", "storm is being edited (bo).\ndesk>")
   })
 }
 
@@ -1088,6 +1297,13 @@ test "whatever fails, a change is saved whole or not at all" with scenarios {
   with_desk(() => {
     _ = run_command("", input: evening() + readying("storm"))
     check_all_or_nothing("", input: "conflict bo\nweather, taxes\n")
+  })
+}
+
+test "whatever fails, a handover is saved whole or not at all" with scenarios {
+  with_desk(() => {
+    _ = run_command("", input: evening() + readying("storm") + giving("fire", "bo"))
+    check_all_or_nothing("", input: "handover bo\nann\n")
   })
 }
 

@@ -102,6 +102,7 @@ fn Session.run(edit self, command: Command, operand: Str) -> Text {
     :editors => views.editor_list(@desk)
     :join => @join(operand)
     :leave => @leave(@choose_editor(operand))
+    :handover => @hand_over(@choose_editor(operand))
     :conflict => @declare_conflicts(@choose_editor(operand))
     :subjects => subject_views.subject_list(@desk)
     :under => @link(:under, @subject_from(operand))

@@ -15,6 +15,15 @@ fn Session.leave(edit self, editor: Id<Editor>) -> Text {
   "{name} has left the desk.{views.freed_lines(@desk, freed)}"
 }
 
+fn Session.hand_over(edit self, from: Id<Editor>) -> Text {
+  name = @desk.editors.at(from).name
+  if @desk.stories_of(from).is_empty() { return "{name} has no stories." }
+  to = @choose_editor("", "To:")
+  if to == from { return "{name} already has those stories." }
+  handover = @desk.hand_over(from, to)
+  views.handed_over(@desk, name, handover)
+}
+
 fn Session.declare_conflicts(edit self, editor: Id<Editor>) -> Text {
   // Each subject that's given is declared for this editor.
   claim if succeeds {
@@ -30,8 +39,8 @@ fn Session.declare_conflicts(edit self, editor: Id<Editor>) -> Text {
 }
 
 // Only a whole name will do, since a part of one may be the whole name of someone who's away.
-fn Session.choose_editor(edit self, operand: Str) -> Id<Editor> {
-  typed = @name_from(operand, "Editor:", editor_words(@desk))
+fn Session.choose_editor(edit self, operand: Str, question: Str = "Editor:") -> Id<Editor> {
+  typed = @name_from(operand, question, editor_words(@desk))
   @desk.find_editor(typed) else fail Mistake { message: views.no_such_editor(@desk, typed) }
 }
 

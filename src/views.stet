@@ -1,7 +1,7 @@
 // The text that's shown for stories, editors and refusals.
 import idmap { Id }
 import unicode
-import ./desk { Bar, Desk, Editor, Refusal }
+import ./desk { Bar, Desk, Editor, Handover, Refusal }
 import ./links { Link }
 import ./names { Name }
 import ./ranking
@@ -137,6 +137,14 @@ pub fn taken_off(desk: Desk, id: Id<Story>, bar: Bar) -> Text {
   "\n{barred(bar)}{freed_lines(desk, [id])}"
 }
 
+// The stories that stay with `from` come last, where they won't be missed.
+pub fn handed_over(desk: Desk, from: Name, handover: Handover) -> Text {
+  given = in_slug_order(desk, handover.given).map(id => position(desk, id))
+  kept = in_slug_order(desk, handover.kept.keys())
+    .map(id => "{barred(handover.kept[id])}\n{desk.stories.at(id).slug} stays with {from}.")
+  (given + kept).join("\n")
+}
+
 pub fn desk_refusal(refusal: Refusal) -> Text {
   match refusal {
     :slug_taken(slug) => "There's already a story called {slug}."
@@ -177,6 +185,10 @@ fn grounds(bar: Bar) -> Text {
 
 fn slugs(desk: Desk, ids: [Id<Story>]) -> List<Name> {
   ids.map(id => desk.stories.at(id).slug).sorted()
+}
+
+fn in_slug_order(desk: Desk, ids: [Id<Story>]) -> List<Id<Story>> {
+  ids.sorted_by(id => desk.stories.at(id).slug)
 }
 
 pub fn names_or_dash(list: [Name]) -> Text {
