@@ -1468,6 +1468,10 @@ const full_night: List<Step> = [
   :back(:budget, :quoted),
   :headline(:budget, :quoted),
   :conflict(:ann, :schools, :schools),
+  :handover(:ann, :accented),
+  :handover(:ann, :joanna),
+  :handover(:ann, :joanna),
+  :handover(:joanna, :ann),
   :next(:ann),
   :edited(:budget_cuts),
   :release(:storm, false),

@@ -50,6 +50,7 @@ pub type Step =
   | clear(is_yes: Bool)
   | join(Person)
   | leave(Person)
+  | handover(from: Person, to: Person)
   | conflict(Person, Topic, Topic)
   | link(Topic, Tie, Topic, Topic)
   | unlink(Topic, Topic, is_yes: Bool)
@@ -153,6 +154,17 @@ fn Model.run(edit self, step: Step) -> List<Text> {
     :leave(person) => {
       @people.retain(other => other != person)
       ["leave {person.shown}"]
+    }
+    :handover(from, to) => {
+      if not @stories.any((_, story) => story.editor == from) { return ["handover {from.shown}"] }
+      barring = @barring()
+      for slug in Slug.all {
+        edit story = @stories.get(slug) else continue
+        is_barred = story.topics.any(topic => barring.has((to, topic)))
+        if story.editor == from and @people.has(to) and not is_barred { story.editor = to }
+      }
+
+      ["handover {from.shown}", "{to.shown}"]
     }
     :conflict(person, first, second) => {
       if not @people.has(person) { return ["conflict {person.shown}"] }
