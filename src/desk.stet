@@ -390,21 +390,61 @@ pub fn Desk.assign(edit self, id: Id<Story>, editor: Id<Editor>) {
 pub fn Desk.hand_over(edit self, from: Id<Editor>, to: Id<Editor>) -> Handover {
   require @editors.has(from), @editors.has(to)
 
+  // No story changes, so none moves forward or back. Nor does anything else but who has them.
+  claim identical(self, Desk { ..old self, assignments: @assignments })
+  claim every id: Id<Story> {
+    was = (old self).editor_of(id)
+    goes = was == from and is_impartial(@editors.at(to), @stories.at(id), @conflicts, @links)
+    @editor_of(id) == (if goes { some(to) } else { was })
+      and result.given.has(id) == goes
+      and result.kept.has(id) == (was == from and not goes)
+  }
+
   had = copy @stories_of(from)
   kept = @bars_among(to, had)
   given = had.filter(id => not kept.has(id))
-  for id in given { @assignments.put(to, id) }
+  for done, id in given {
+    invariant @assignments.joins(@editors, @stories)
+    invariant every other: Id<Story> {
+      @assignments.owner_of(other)
+        == if given[..done].has(other) { some(to) } else { (old self).editor_of(other) }
+    }
+
+    @assignments.put(to, id)
+  }
+
   Handover { given, kept }
 }
 
 // Finds the first conflict declared that bars the editor from each of these stories. Asking
 // `conflict_between` about each would search the links again for every story.
 fn Desk.bars_among(self, editor: Id<Editor>, ids: [Id<Story>]) -> Map<Id<Story>, Bar> {
+  proved require @editors.has(editor), every id in ids { @stories.has(id) }
+
+  claim every id: Id<Story> {
+    result.has(id)
+      == (ids.has(id)
+        and not is_impartial(@editors.at(editor), @stories.at(id), @conflicts, @links))
+  }
+
+  who = @editors.at(editor)
   var found = Map<Id<Story>, Bar>()
-  for conflict in @conflicts {
-    if not conflict.editor.is_like(@editors.at(editor).name) { continue }
+  for tried, conflict in @conflicts {
+    invariant every id: Id<Story> {
+      found.has(id)
+        == (ids.has(id) and not is_impartial(who, @stories.at(id), @conflicts[..tried], @links))
+    }
+
+    if not conflict.editor.is_like(who.name) { continue }
     reach = @links.reach(conflict.subject)
-    for id in ids {
+    spec earlier = found
+    for done, id in ids {
+      invariant every other: Id<Story> {
+        found.has(other)
+          == (earlier.has(other)
+            or (ids[..done].has(other) and bars(conflict, who, @stories.at(other), @links)))
+      }
+
       if found.has(id) { continue }
       if conflict.bar_from(@stories.at(id), reach) is some(bar) { found[id] = bar }
     }

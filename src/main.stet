@@ -74,6 +74,9 @@ claim never uses desk.Desk.declare except [session.Session.step, storage.open]
 
 claim never uses desk.Desk.remove_editor except [session.Session.step]
 
+// Only `handover` hands stories over, and its own claims say whose, and to whom.
+claim never uses desk.Desk.hand_over except [session.Session.hand_over]
+
 // A story only goes back when the slot has typed `back`.
 claim before desk.Desk.send_back(_, _, _) inside session.Session.step {
   last commands.parse returned (:back, _) and not desk.Desk.send_back called

@@ -62,9 +62,10 @@ pub fn Session.new(take desk: Desk, take zone: Zone) -> Session {
 
 // Reads and runs one command, and returns its reply. Returns none once the slot has finished.
 pub fn Session.step(edit self) -> Text? {
-  // A command only bars an editor, or takes one off the desk, if their whole name was typed.
+  // An editor is only barred, removed or relieved of their stories if their whole name was typed.
   claim before desk.Desk.declare(_, conflict) { was_typed(conflict.editor) }
   claim before desk.Desk.remove_editor(current, id) { was_typed(current.editors.at(id).name) }
+  claim before Session.hand_over(current, from) { was_typed(current.desk.editors.at(from).name) }
 
   if @is_closed { return none }
   {

@@ -16,6 +16,21 @@ fn Session.leave(edit self, editor: Id<Editor>) -> Text {
 }
 
 fn Session.hand_over(edit self, from: Id<Editor>) -> Text {
+  // However the command ends, no story moves, and none is left without an editor.
+  claim identical(@desk.stories, (old @desk).stories)
+  claim every id: Id<Story> {
+    if (old @desk).editor_of(id) is not none { @desk.editor_of(id) is not none }
+  }
+
+  // A story only changes hands if it was the first editor's, and it goes to the one who was named.
+  claim every id: Id<Story> {
+    @desk.editor_of(id) == (old @desk).editor_of(id)
+      or ((old @desk).editor_of(id) == from
+        and last Session.name_from(_, "", "To:") returned typed
+        and @desk.editor_of(id) is some(editor)
+        and @desk.editors.at(editor).name == typed)
+  }
+
   name = @desk.editors.at(from).name
   if @desk.stories_of(from).is_empty() { return "{name} has no stories." }
   to = @choose_editor("", "To:")
