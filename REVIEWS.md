@@ -69,3 +69,81 @@ I saw each of these. They follow README.md or NOTES.md, or look deliberate, but 
 - On a terminal: pasted tabs, line breaks and escapes, Ctrl-C, `TERM=dumb`, and closing it at a question.
 - 1,000 stories, 1,000 links and 450 conflicts. Typing them took 9 s, and then `list`, `subjects`,
   `next`, `handover` and `unlink` each took under 0.1 s, with opening.
+
+## 2027-01-07, of 920a63b
+A second review of the same code, so the three bugs above are still open. I looked where the first one
+didn't, and found four smaller bugs. The first two get a story past a conflict, but take unusual input.
+The last two lose nothing. Cases are written as above.
+
+### Bugs, worst first
+**4. On a terminal, a subject that isn't UTF-8 is recorded as a different subject.**
+- Input: on a terminal that sends Latin-1, `join Ann / conflict Ann / Nestlé`, where `é` is the byte
+  E9. Then `file deal / AP / Nestle / 23:30 / none / assign deal / ann`.
+- Right: the subject is refused, as the same bytes are in a pipe: `That isn't UTF-8. Nothing has
+  changed.` Or else Ann is barred, since README.md says that `Nestlé` bars `Nestle`.
+- Seen: `ann is barred from: nestl.`, and that spelling is the only sign. Then `deal is being edited
+  (ann).`, and she takes it to its release with no warning or caution. `Société Générale` becomes
+  `socit-gnrale` if it's typed, and `soci-t-g-n-rale` if it's pasted.
+
+**5. A private-use symbol counts as a letter, and gets a story past a conflict.**
+- Input: `join Ann / conflict Ann / Apple / file deal / AP / Apple / 23:30 / none / assign deal / ann`,
+  with U+F8FF straight before the second `Apple`. That's the Apple logo, which a Mac's keyboard types.
+- Right: `ann has a conflict with apple.` NOTES.md says that subjects with the same letters and digits
+  are the same, and this is neither.
+- Seen: `deal is being edited (ann).`, and she takes it to its release with no warning or caution.
+  `Acme` isn't matched either, with U+F0D2 after it or U+F0B7 before it, which are the Symbol font's
+  `®` and bullet. The harm is that of bug 1, but here the symbol itself stays in the subject.
+
+**6. Tab doesn't complete a name that's typed with a capital or a space, and may complete another.**
+- Input: `join Ann / join Bo Lee / conflict Ann / City Hall`, and file a story on `Housing`. On a
+  terminal, press Tab after `An` or `Bo L` at `handover`'s `Editor:`, and after `Cit` or `city h` at
+  `Subjects:`.
+- Right: `ann`, `bo-lee` and `city-hall`. TICKET.md says that Tab completes editors, and README.md that
+  it completes subjects. Both type names in this way, and Enter takes them so.
+- Seen: nothing happens, except that `city h` becomes `city housing`. After Enter, the story is about
+  `city-housing`, and Ann gets it with no warning. `an` and `cit` do complete.
+
+**7. A subject that's declared in two spellings is listed twice.**
+- Input: `join Jose / join José / conflict Jose / Nestle / conflict José / Nestlé / editors`
+- Right: one subject for each. NOTES.md says that these are the same subject, and that one which both
+  editors have declared is listed once.
+- Seen: `josé is barred from: nestle, nestlé.`, and both rows of `editors` have both. `subjects` has one.
+
+### For the owner to decide
+I saw each of these, and the first review has none of them.
+- **A near miss doesn't follow the story's links.** Ann has a conflict with `School Board`, and `CSB` is
+  the same as `County School Board`. A story on the long name gets a warning, and one on `CSB` doesn't.
+  Nor does one on a subject that's under the long name.
+- **A conflict can't be declared for someone who has gone home.** Ann edits a story, hands over and
+  leaves. `conflict Ann` then replies `No editor on the desk matches ann.`, so the card has no caution.
+  The way round is `join`, `conflict` and `leave`, and nothing says so.
+- **More close subjects get neither a bar nor a warning:** `Yıldız` and its capitals `YILDIZ`,
+  `Acme Corp` and `Acme Corporation`, `Acme` and `Acme¹`. Chinese and Japanese have no spaces, so `华为`
+  isn't near `华为公司`, nor `トヨタ` near `トヨタ自動車`.
+- **Punctuation in a number is ignored, which can bar the wrong story for good.** A conflict with
+  `Prop 1.5` bars `Prop 15`, and one with `District 1-2` bars `District 12`.
+- **A short terminal hides a near miss.** With 10 editors and 11 rows, the menu pushes the warning off
+  the screen, and its cursor can be on the editor who was warned of.
+- **A terminal that doesn't mark pastes runs a list together.** `Acme`, a tab and `Zenith` are taken as
+  keys, and give a conflict with `acmezenith`. A marked paste is refused, as NOTES.md says.
+- **A slug without its accent stands for another story.** With `café` and `cafe-fire` on the desk,
+  `assign cafe` goes straight to `cafe-fire`.
+- **If the desk's folder is deleted while it's open, the desk is lost.** The next change stops the
+  program with exit code 1. A missing file is written again, but a missing folder isn't.
+- **A script still releases a story when its output can't be written,** as on a full disk. The card was
+  never shown, and the exit code is 101.
+- **NOTES.md's rule for a time that the clocks have jumped over only holds for embargoes.** An undated
+  deadline there is today's, and late. That seems right, so it may be the note that should change.
+
+### Tried, and found nothing
+- Dated deadlines and embargoes in 597 time zones, around each clock change of 2027 and in 2099: all
+  3,606 agree with Python's. `TZ` as a rule or a path works, and a `right/` zone is refused.
+- A desk that was saved by the first finished version, 2387c06, with conflicts that it had missed.
+- Folder names with spaces, quotes, line breaks and Latin-1, an empty name, and one desk inside another.
+  A folder that's moved or replaced while it's open, a dangling link, a file's mode, and a failed write.
+- 17 hand edits of desk.json, such as repeated and misspelled keys, and times out of range.
+- On a terminal: a night that's typed ahead, sentences and a pasted `y` at `Release?`, Esc, Ctrl-D, six
+  signals at three questions, paging through 30 rows, and windows down to 1 by 1.
+- Closed input and output, and a caller that waits for each question before it answers.
+- 20,000 stories, and then 20,000 links with 300 editors and 3,000 conflicts. Each of eight commands
+  took under a second, with opening. Typing and assigning a story on 5,000 subjects took 1.2 s.
