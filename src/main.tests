@@ -625,6 +625,56 @@ test "names that differ by an accent are two editors, who share their conflicts"
   with_desk(() => expect_dialog(transcript, after: "join José\nconflict José\nacme\nleave José\n"))
 }
 
+test "a trademark sign or a private-use character doesn't get a story past a conflict"
+    with scenarios {
+  (typed, subject) =
+    each(("Acme™", "acme"), ("Acme℠", "acme"), ("Acme\u{f0d2}", "acme"), ("\u{f8ff}Apple", "apple"))
+  with_desk(() => {
+    setup = "join Ann\njoin Bo\nconflict Ann\nAcme, Apple\n" + filing("deal", typed, "23:30")
+    expect run_command("", input: setup).stdout.contains("Subjects  {subject}\n")
+    expect_dialog("""
+      > assign deal
+      ann has a conflict with {subject}.
+      1.  bo  0 stories
+      Editor for deal?
+      > bo
+      deal is being edited (bo).
+      """)
+  })
+}
+
+test "a trademark sign doesn't hide a near miss" with scenarios {
+  transcript = """
+    > assign deal
+    ann may have a conflict with acme-widgets, having declared acme.
+    1.  ann  0 stories
+    2.  bo   0 stories
+    Editor for deal?
+    > bo
+    deal is being edited (bo).
+    """
+  setup = "join Ann\njoin Bo\nconflict Ann\nAcme\n" + filing("deal", "Acme™ Widgets", "23:30")
+  with_desk(() => expect_dialog(transcript, after: setup))
+}
+
+test "a conflict is declared without its sign, and a sign alone isn't a subject" with scenarios {
+  transcript = """
+    > conflict Ann
+    Subjects:
+    > {each("™", "\u{f8ff}")}
+    Give one subject or more, with commas between them. Nothing has changed.
+    > conflict Ann
+    Subjects:
+    > Acme™
+    ann is barred from: acme.
+    > assign deal
+    ann has a conflict with acme.
+    No editor on the desk can take deal.
+    """
+  setup = "join Ann\n" + filing("deal", each("Acme", "Ａｃｍｅ"), "23:30")
+  with_desk(() => expect_dialog(transcript, after: setup))
+}
+
 test "a conflict reaches down a chain of subjects, and never up" with scenarios {
   transcript = """
     > under Google
@@ -1368,6 +1418,24 @@ test "an older file opens, without an editor whose conflict had other accents" w
     expect run_command("", input: "edited cocoa\n") == CommandResult {
       stdout: "No: that story needs an editor first.\n",
       stderr: "copydesk: josé has a conflict with nestlé. cocoa needs another editor.\n",
+    }
+  })
+}
+
+test "an older file opens, without an editor whom a private-use character let past" with scenarios {
+  with_desk(() => {
+    _ = run_command("", input: "join bo\n")
+    write_file(
+      "data/desk.json",
+      """
+        \{"editors": ["ann"], "conflicts": [\{"editor": "ann", "subject": "apple"}],
+        "stories": [\{"editor": "ann", "story": \{"slug": "phone", "source": "AP",
+        "subjects": ["\u{f8ff}apple"], "deadline": "2027-03-01T14:30:00Z", "state": "editing"}}]}
+        """,
+    )
+    expect run_command("", input: "edited phone\n") == CommandResult {
+      stdout: "No: that story needs an editor first.\n",
+      stderr: "copydesk: ann has a conflict with apple. phone needs another editor.\n",
     }
   })
 }
