@@ -45,6 +45,59 @@ pub fn spell(letters: Str, gaps: [Gap]) -> Text {
   typed
 }
 
+// Unicode calls these symbols, but they're ways of writing letters, words or marks, as Ⓐ, ℃ and ⽇
+// are.
+fn is_writing(c: Char) -> Bool {
+  c is '₨' | '﷼' | '℀' | '℁' | '℃' | '℅' | '℆' | '℉' | '№' | '℡' | '℻'
+    or c is '⒜'..='ⓩ' | '\u{2e80}'..='\u{33ff}' | '\u{1ccd6}'..='\u{1ccef}'
+    or c is '\u{1d15e}'..='\u{1d1c0}' | '\u{1f110}'..='\u{1f14f}' | '\u{1f190}'..='\u{1f251}'
+}
+
+test "no symbol or private-use character adds a letter to a name" {
+  // The last two planes are all for private use, so a sample of them will do.
+  (first, end, step) = each((0, 0x20000, 1), (0xf0000, 0x110000, 101))
+  for code in first..end by step {
+    c = Char.of(u32(code)) else continue
+    is_symbol = unicode.is_punctuation_or_symbol(c) or unicode.category(c) is :private_use
+    if not is_symbol or is_writing(c) { continue }
+    expect (c, name("{c}Ac{c}me{c}").letters) == (c, "acme")
+  }
+}
+
+test "other ways of writing letters are still letters" {
+  (written, plain) =
+    each(("Ａｃｍｅ", "Acme"), ("Oﬃce", "Office"), ("Ⓐⓒⓜⓔ", "Acme"), ("⽇本", "日本"))
+  expect name(written) == name(plain)
+}
+
+type PrivateUse = u32 where 0xe000 <= it <= 0xf8ff
+type PrivatePlane = u32 where 0xf0000 <= it <= 0xffffd
+type Sign = trademark | service_mark | raised_mc | private(PrivateUse) | private_plane(PrivatePlane)
+
+fn Sign.typed(self) -> Char {
+  match self {
+    :trademark => '™'
+    :service_mark => '℠'
+    :raised_mc => '\u{1f16a}'
+    :private(code) => Char.of(code) else panic("it's a character")
+    :private_plane(code) => Char.of(code) else panic("it's a character")
+  }
+}
+
+test "a sign counts as ® does, however the name is read" (before: Text, sign: Sign, after: Text) {
+  (signed, registered) = ("{before}{sign.typed()}{after}", "{before}®{after}")
+  expect parse(signed) == parse(registered)
+  expect parse_single(signed) == parse_single(registered)
+  expect parse_list(signed) == parse_list(registered)
+}
+
+test "a sign at either end of a subject leaves it the same subject" (typed: Text, sign: Sign) {
+  subject = parse(typed) else return
+  trimmed = unicode.trim(typed)
+  expect name("{sign.typed()}{trimmed}").is_like(subject)
+  expect name("{trimmed}{sign.typed()}").is_like(subject)
+}
+
 // What stands between the items of a list, as it's typed or pasted.
 table Divider       | typed: Str | is_comma: Bool {
   comma             | ", "       | true
