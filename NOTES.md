@@ -1,6 +1,8 @@
 # Notes
 
 ## Open questions about the spec
+- Should a symbol that's a way of writing letters count as them? For now it does, so `Ⓐcme` is `Acme`
+  and `№ 10` is `No 10`. But then `AcmeⓇ`, with a circled R in place of `®`, is `acmer`.
 - What should `handover` do with a story that the new editor is barred from? Its ticket gives them
   all the stories, which rule 2 forbids. For now that story stays with its editor, and the rest are
   handed over. The other way would be to refuse the whole handover.
@@ -25,6 +27,7 @@
 15. A handover only changes who has the stories that the first editor had, and only ever gives them to
     the editor who was named.
 16. A handover leaves no story without an editor that had one before.
+17. Adding `™`, `℠` or a private-use character at either end of a subject never changes who is barred.
 
 ## Other rules
 - An embargo with no date is the next time that the clock shows it, so it never starts out lifted. A

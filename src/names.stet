@@ -21,13 +21,13 @@ pub Name is FromText {
 // inside it, as in a pasted list, since that could be one name or several.
 pub fn parse(typed: Str) -> Name? {
   if unicode.split_where(unicode.trim(typed), is_tab_or_line_break).size > 1 { return none }
-  reduce(typed)
+  reduce(as_registered(typed, is_private_use))
 }
 
 // Saved names are read by this too, so a change here changes what an old desk means.
 fn reduce(typed: Str) -> Name? {
   var plain = ""
-  for c in unicode.name_key(unicode.nfkc(typed)).chars {
+  for c in unicode.name_key(plain_forms(typed)).chars {
     if not is_silent(c) { plain.push_char(c) }
   }
 
@@ -64,7 +64,7 @@ fn Name.has_words_like(self, other: Name) -> Bool {
 // Reads names that have commas or semicolons between them. Returns none unless each is a name.
 pub fn parse_list(typed: Str) -> List<Name>? {
   var found = List<Name>()
-  for part in unicode.split_where(unicode.nfkc(typed), is_comma_or_semicolon) {
+  for part in unicode.split_where(plain_forms(typed), is_comma_or_semicolon) {
     found.push_unique(try parse(part))
   }
 
@@ -73,11 +73,24 @@ pub fn parse_list(typed: Str) -> List<Name>? {
 
 // Returns none for a list, which `parse` would run together into one name.
 pub fn parse_single(typed: Str) -> Name? {
-  if unicode.split_where(unicode.nfkc(typed), is_comma_or_semicolon).size > 1 { return none }
+  if unicode.split_where(plain_forms(typed), is_comma_or_semicolon).size > 1 { return none }
   parse(typed)
 }
 
 pub fn join(names: [Name]) -> Text { names.map(name => name.spelling).join(", ") }
+
+// Makes full-width letters and ligatures plain. NFKC alone would make letters of ™ too.
+fn plain_forms(typed: Str) -> Text { unicode.nfkc(as_registered(typed, is_trademark_sign)) }
+
+// Puts ®, which only ends a word, in place of each of these signs.
+fn as_registered(typed: Str, is_sign: fn(Char) -> Bool) -> Text {
+  unicode.split_where(typed, is_sign).join("®")
+}
+
+// The range has the raised MC, MD and MR of French and Spanish.
+fn is_trademark_sign(c: Char) -> Bool { c is '™' | '℠' | '\u{1f16a}'..='\u{1f16c}' }
+
+fn is_private_use(c: Char) -> Bool { unicode.category(c) is :private_use }
 
 // Chinese, Japanese and Arabic have their own.
 fn is_comma_or_semicolon(c: Char) -> Bool { c is ',' | ';' | '、' | '\u{60c}' | '\u{61b}' }
