@@ -73,6 +73,11 @@
   bars either of them gives the name that the conflict was declared under.
 - If an older saved desk gives a story to an editor whose conflict is only punctuated or accented
   differently, the editor is taken off it as the desk opens, with a line on standard error.
+- An older saved desk's names lose their private-use characters as it opens, and an editor who's then
+  barred is taken off a story in the same way. Two editors who then have the same name become one, with
+  the stories and conflicts of both. A slug that's then taken gets a number, as in `deal-2`. A name
+  with no letters left is spelled by its code, as `uf8ff`. Each of those has a line on standard error.
+  A link between what's now one subject is dropped.
 - A story needs a source, a subject, a deadline, and an embargo or the word `none`.
 - A story keeps its editor until it's released, sent back to filed, reassigned or handed over. If the
   editor leaves, it keeps its state and returns to the `next` menu.

@@ -1440,6 +1440,59 @@ test "an older file opens, without an editor whom a private-use character let pa
   })
 }
 
+test "an older file opens, though its names only differed by private-use characters"
+    with scenarios {
+  // Each Q stands for the Apple logo.
+  setup = "join Ann\njoin AnnQ\njoin Q\nconflict AnnQ\nAlphabet, Q\n"
+    + "same QApple\nApple\nunder QGoogle\nAlphabet\n"
+    + giving("Qdeal", "ann", subjects: "Google")
+    + giving("deal", "annq", subjects: "QApple, Apple")
+    + giving("logo", "ann", subjects: "Q")
+  with_desk(() => {
+    _ = run_command("", input: setup)
+    saved = read_file("data/desk.json") else panic("the desk was saved")
+    write_file("data/desk.json", saved.replace("q", "\u{f8ff}"))
+    expect run_command("", input: "quit\n") == CommandResult {
+      stderr: """
+        copydesk: A name with no letters is now uf8ff.
+        copydesk: Two editors called ann are now one.
+        copydesk: A second story called deal is now deal-2.
+        copydesk: ann has a conflict with uf8ff. logo needs another editor.
+        copydesk: ann has a conflict with alphabet, which covers google. deal-2 needs another editor.
+
+        """,
+    }
+
+    expect_dialog("""
+      > editors
+      EDITOR  STORIES  CONFLICTS
+      ann     deal     alphabet, uf8ff
+      uf8ff   -        -
+      > subjects
+      SUBJECT   STORIES  BARS  LINKS
+      alphabet  0        ann   -
+      apple     1        -     -
+      google    1        ann   under alphabet
+      uf8ff     1        ann   -
+      """)
+  })
+}
+
+test "a saved acmetm stays as it is, and can be linked" with scenarios {
+  transcript = """
+    > same acmetm
+    Same as:
+    > Acme™
+    acmetm is the same as acme.
+    ann has a conflict with acme, which covers acmetm.
+    deal needs another editor.
+    """
+  with_desk(() => {
+    _ = run_command("", input: "join Ann\nconflict Ann\nAcme\n" + giving("deal", "ann", "acmetm"))
+    expect_dialog(transcript)
+  })
+}
+
 test "the steps in an older file have no record, and give no caution" with scenarios {
   with_desk(() => {
     _ = run_command("", input: "join bo\n")

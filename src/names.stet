@@ -24,7 +24,8 @@ pub fn parse(typed: Str) -> Name? {
   reduce(as_registered(typed, is_private_use))
 }
 
-// Saved names are read by this too, so a change here changes what an old desk means.
+// Saved names are read by this too, so a change here changes what an old desk means. It leaves
+// private-use characters in, since an old desk may need them to tell two names apart.
 fn reduce(typed: Str) -> Name? {
   var plain = ""
   for c in unicode.name_key(plain_forms(typed)).chars {
@@ -35,6 +36,25 @@ fn reduce(typed: Str) -> Name? {
   if words.is_empty() { return none }
   spelling = unicode.nfc(words.join("-"))
   Name { spelling, letters: without_latin_accents(letters_of(spelling)) }
+}
+
+// Only a name from an older saved desk can have one.
+pub fn Name.has_private_use(self) -> Bool { @spelling.chars.any(is_private_use) }
+
+pub fn Name.is_only_private_use(self) -> Bool {
+  @has_private_use() and parse(@spelling)?.letters is none | some("")
+}
+
+// Returns the name as it would be read if it were typed today. If that would leave nothing, its
+// private-use characters are spelled by their numbers, as in uf8ff.
+pub fn Name.respelled(self) -> Name {
+  if not @has_private_use() { return self }
+  typed = if @is_only_private_use() { @spelling.chars.map(spelled_out).join("") } else { @spelling }
+  parse(typed) else panic("it has a letter")
+}
+
+fn spelled_out(c: Char) -> Text {
+  if is_private_use(c) { "u{Int(c).hex(4)}" } else { "{c}" }
 }
 
 // People don't agree on where a name's words end, and wires drop accents, so a conflict goes by

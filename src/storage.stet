@@ -7,6 +7,7 @@ import ./desk { Conflict, Desk, Refusal }
 import ./links { Link }
 import ./names { Name }
 import ./stories { Story }
+import ./upgrade
 import ./views
 
 // Ids mean nothing outside a run, so the file links a story to its editor by name.
@@ -117,8 +118,7 @@ fn decode(contents: [u8]) -> Desk {
     // Earlier versions missed a conflict that was punctuated or accented differently. That isn't
     // damage, so it's treated as any other conflict that turns up late.
     if not has_exact_conflict and desk.conflict_between(editor, id) is some(bar) {
-      why = "{views.barred(bar)} {entry.story.slug} needs another editor."
-      Log.line("copydesk: {system.unquoted_line(why)}")
+      upgrade.tell_taken_off(entry.story.slug, bar)
       continue
     }
 
@@ -127,5 +127,5 @@ fn decode(contents: [u8]) -> Desk {
 
   // The links come last, so that each conflict's reach is found once and not for every story.
   if desk.link(saved.links).first() is some((_, bar)) { fail Refusal.barred(bar) }
-  desk
+  upgrade.respell(desk)
 }

@@ -45,6 +45,17 @@ pub fn Story.new(
   Story { slug, source, subjects: copy subjects, deadline, embargo }
 }
 
+// Returns a story from an older saved desk under this slug, with its other names respelled.
+pub fn Story.respelled(self, slug: Name) -> Story {
+  Story {
+    ..self,
+    slug,
+    subjects: Set.of(@subjects.map(subject => subject.respelled())).keys(),
+    edited_by: @edited_by.map(editor => editor.respelled()),
+    headline_by: @headline_by.map(editor => editor.respelled()),
+  }
+}
+
 // Returns when the embargo lifts, or none if nothing holds the story at this time.
 pub fn Story.held_until(self, now: Moment) -> Moment? {
   lifts = try @embargo
