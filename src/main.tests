@@ -1183,6 +1183,14 @@ fn screen(app: HostProcess) -> Text {
   pane.frame(0).text().trim_end()
 }
 
+// Types the setup as plain lines, and then opens that desk at a terminal.
+fn terminal_after(setup: Str) -> HostProcess {
+  _ = run_command("", input: setup)
+  app = start_command("", has_terminal: true)
+  press(app, "", "desk>")
+  app
+}
+
 fn evening_at_terminal() -> HostProcess {
   app = start_command("", has_terminal: true)
   press(app, evening().replace("\n", "\r"), "Editor    -\ndesk>")
@@ -1205,6 +1213,35 @@ test "at a terminal, a story goes from the menu to a confirmed release" with sce
     press(app, "{up}\ry\r", "storm has been released.\ndesk>")
     app.type_text("\u{4}")
     expect app.wait_for_exit(1s) == 0
+  })
+}
+
+test "at a terminal, a whole slug or name picks its own row" with scenarios {
+  setup = "join Ann\njoin Anna\n"
+    + giving("cops", "ann")
+    + giving("obit", "ann")
+    + filing("fire-update", "news", "21:00")
+    + filing("fire", "news", "23:30")
+  with_desk(() => {
+    app = terminal_after(setup)
+    press(app, "next\rfire\rAnn\r", "fire is being edited (ann).\ndesk>")
+    press(app, "next\rupd\ranna\r", "fire-update is being edited (anna).\ndesk>")
+  })
+}
+
+test "at a terminal, a barred name or a row's other words leave no row" with scenarios {
+  typed = each("ann", "tori")
+  setup = "join Ann\njoin Joanna\njoin Bo Lee\nconflict Ann\nAcme\n"
+    + filing("deal", "Acme", "23:30")
+    + filing("suit", "Acme", "23:30")
+  with_desk(() => {
+    app = terminal_after(setup)
+    press(app, "assign deal\r{typed}", "Editor for deal? {typed}  0/2")
+    press(app, "\r!", "Editor for deal? {typed}!  0/2")
+    press(app, "\u{1b}", "Canceled. Nothing has changed.\ndesk>")
+    press(app, "find deal\r", "Editor    -\ndesk>")
+    press(app, "assign deal\rBo Lee\r", "deal is being edited (bo-lee).\ndesk>")
+    press(app, "assign suit\rjoan\r", "suit is being edited (joanna).\ndesk>")
   })
 }
 
