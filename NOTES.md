@@ -28,6 +28,7 @@
     the editor who was named.
 16. A handover leaves no story without an editor that had one before.
 17. Adding `™`, `℠` or a private-use character at either end of a subject never changes who is barred.
+18. On a terminal, typing a row's whole slug or name and pressing Enter picks that row.
 
 ## Other rules
 - An embargo with no date is the next time that the clock shows it, so it never starts out lifted. A
@@ -88,6 +89,9 @@
 - Stories with the same deadline are in slug order. Editors are offered least busy first.
 - A whole slug wins over a part of a longer one. A part that fits several brings up a menu.
 - A part of an editor's name asks nothing and changes nothing. The reply lists the names that have it.
+- A terminal's menu keeps the rows whose slug or name has what's typed as a part, in their order. Typing
+  with no letter or digit, other than spaces, leaves no row. So does a barred editor's whole name, even
+  with other spacing, punctuation or accents, if they're on the desk.
 - In a plain menu, a row's number wins over a slug or a name that's the same number.
 - A slug stays taken until its story is spiked, or is released and then cleared.
 - A terminal asks again after a bad answer. With plain lines the command is given up, and the next

@@ -7,7 +7,8 @@ import terminal
 import unicode
 import extra/prompt
 import extra/term_ui
-import ./names
+import ./menu
+import ./names { Name }
 
 // `lines` has a line editor for each question, so that each has its own history.
 pub type Dialog {
@@ -57,12 +58,12 @@ pub fn Dialog.ask<T: Owned>(
   }
 }
 
-// Shows a menu, and returns the index of the chosen row. A row's first cell is its name.
-pub fn Dialog.pick(edit self, question: Str, rows: [List<Text>]) -> Size {
+// Shows a menu, and returns the index of the chosen row. A row's first cell is its name. `barred`
+// has the editors who were left out, whose names mustn't be taken for a part of another's.
+pub fn Dialog.pick(edit self, question: Str, rows: [List<Text>], barred: [Name] = []) -> Size {
   if not @has_terminal { return @pick_by_number(question, rows) }
-  var menu = prompt.Menu.new(question, unicode.format_table(rows, []).lines().map(row => "{row}"))
   terminal.prompt(screen => with screen_io.ScreenIo = screen {
-    (menu.select() catch screen_io.Interrupted {} { none }) else fail canceled
+    menu.select(question, rows, barred) else fail canceled
   })
 }
 

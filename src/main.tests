@@ -1340,6 +1340,24 @@ test "at a terminal, a menu's other keys move its cursor or edit what's typed" w
   })
 }
 
+test "at a terminal, a barred name in another spelling leaves no row, but a part of it does"
+    with scenarios {
+  setup = "join José\njoin Joseph\nconflict José\nAcme\n" + filing("deal", "Acme", "23:30")
+  with_desk(() => {
+    app = terminal_after(setup)
+    press(app, "assign deal\rJos", "Jos  1/1\n> joseph  0 stories")
+    press(app, "e", "Jose  0/1")
+    press(app, "p\r", "deal is being edited (joseph).\ndesk>")
+  })
+}
+
+test "at a terminal, what's typed is shown under a long question" with scenarios {
+  with_desk(() => {
+    app = terminal_after("join Bo Lee\n" + filing("a".repeat(70), "news", "23:30"))
+    press(app, "assign a\rBo L", "?\nBo L  1/1\n> bo-lee  0 stories")
+  })
+}
+
 test "at a terminal, an Enter from before a menu appears doesn't answer it" with scenarios {
   with_desk(() => {
     app = terminal_after(evening())

@@ -59,7 +59,12 @@ fn Session.choose_editor(edit self, operand: Str, question: Str = "Editor:") -> 
   @desk.find_editor(typed) else fail Mistake { message: views.no_such_editor(@desk, typed) }
 }
 
-fn Session.pick_editor(edit self, question: Str, editors: [Id<Editor>]) -> Id<Editor> {
+fn Session.pick_editor(
+  edit self,
+  question: Str,
+  editors: [Id<Editor>],
+  barred: [Name],
+) -> Id<Editor> {
   rows = editors.map(editor => views.editor_row(@desk, editor))
-  editors[@dialog.pick(question, rows)]
+  editors[@dialog.pick(question, rows, barred)]
 }

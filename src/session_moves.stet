@@ -10,8 +10,11 @@ fn Session.assign_next(edit self) -> Text {
 
 fn Session.assign(edit self, id: Id<Story>) -> Text {
   @desk.stories.at(id).check_unreleased()
+  var barred = List<Name>()
   for editor in @desk.editors.ids() {
-    if @desk.conflict_between(editor, id) is some(bar) { dialog.say(views.barred(bar)) }
+    bar = @desk.conflict_between(editor, id) else continue
+    dialog.say(views.barred(bar))
+    barred.push(@desk.editors.at(editor).name)
   }
 
   slug = @desk.stories.at(id).slug
@@ -21,7 +24,7 @@ fn Session.assign(edit self, id: Id<Story>) -> Text {
   }
 
   dialog.say(subject_views.near_misses(@desk, id, editors))
-  editor = @pick_editor("Editor for {slug}?", editors)
+  editor = @pick_editor("Editor for {slug}?", editors, barred)
   @desk.assign(id, editor)
   views.position(@desk, id)
 }
