@@ -1501,6 +1501,69 @@ test "a file that's removed under the open desk is written again" with scenarios
   })
 }
 
+// Types the line, or with none, ends the input.
+fn type_or_end(app: HostProcess, line: Str?) {
+  if line is some(typed) { app.type_text("{typed}\n") } else { app.close_input() }
+}
+
+test "a removed file is written again though nothing has changed" with scenarios {
+  listed = "EDITOR  STORIES  CONFLICTS\nann     -        acme"
+  with_desk(() => {
+    app = start_command("")
+    exchange(app, "join Ann\nconflict Ann\nAcme\n", "ann is barred from: acme.")
+    saved = read_file("data/desk.json")
+    remove_file("data/desk.json")
+    exchange(app, "editors\n", listed)
+    expect read_file("data/desk.json") == saved
+    remove_file("data/desk.json")
+    type_or_end(app, each(some("quit"), none))
+    expect app.wait_for_exit(1s) == 0
+    expect_dialog("> editors\n{listed}")
+  })
+}
+
+test "a new desk needs no file" with scenarios {
+  with_desk(() => {
+    expect_dialog("> list\nNo stories are on the desk.{each("\n> quit", "")}")
+    expect read_file("data/desk.json") is none
+  })
+}
+
+test "an older copy that's put back stops the desk, though nothing has changed" with scenarios {
+  (line, asked) = each(
+    (some("conflict Ann\nAcme"), "Subjects:\n"),
+    (some("list"), ""),
+    (some("quit"), ""),
+    (none, ""),
+  )
+  with_desk(() => {
+    app = start_command("")
+    exchange(app, "join Ann\n", "ann has joined the desk.")
+    older = read_file("data/desk.json") else panic("the desk was saved")
+    exchange(app, "conflict Ann\nAcme\n", "ann is barred from: acme.")
+    write_file("data/desk.json", older)
+    seen = app.stdout().size
+    type_or_end(app, line)
+    expect app.wait_for_exit(1s) == 1
+    expect app.stdout()[seen..] == asked
+    expect app.stderr().contains("something else has changed desk.json")
+    expect read_file("data/desk.json") == older
+  })
+}
+
+test "a removed file that can't be written again stops the desk" with scenarios {
+  with_desk(() => {
+    app = start_command("")
+    exchange(app, "join Ann\n", "ann has joined the desk.")
+    remove_file("data/desk.json")
+    set_disk_fault(:full)
+    type_or_end(app, each(some("editors"), some("quit"), none))
+    expect app.wait_for_exit(1s) == 1
+    expect app.stdout() == "ann has joined the desk.\n"
+    expect app.stderr().starts_with("copydesk: the desk may not have been saved: ")
+  })
+}
+
 test "whatever fails, a change is saved whole or not at all" with scenarios {
   with_desk(() => {
     _ = run_command("", input: evening() + readying("storm"))
