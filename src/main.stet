@@ -103,6 +103,11 @@ fn run(folder: Path) {
     after session.Session.step returned some(_) { storage.Storage.save returned _ }
   }
 
+  // However the slot finishes, the run only ends well if a save came last.
+  claim if succeeds {
+    after session.Session.step returned _ { storage.Storage.save returned _ }
+  }
+
   local_zone = zone.local(system.time_zone())
   var (saved, opened) = storage.open(folder)
   var session = Session(opened, local_zone)

@@ -1564,6 +1564,57 @@ test "a removed file that can't be written again stops the desk" with scenarios 
   })
 }
 
+type Happening = change | repeat | mistake | blank | remove | put_back(version: u8)
+
+test "whatever happens to its file, a run goes on only if the file has its desk" (
+  happenings: List<Happening>,
+  is_quit: Bool,
+) with scenarios {
+  with_desk(() => {
+    app = start_command("")
+    exchange(app, "join e0\n", "e0 has joined the desk.")
+    var versions: List<Text> = [read_file("data/desk.json") else panic("the desk was saved")]
+    var is_replaced = false
+    for happening in happenings {
+      line = match happening {
+        :change => "join e{versions.size}"
+        :repeat => "join e0"
+        :mistake => "dance"
+        :blank => ""
+        :remove => {
+          if read_file("data/desk.json") is not none { remove_file("data/desk.json") }
+          is_replaced = false
+          continue
+        }
+        :put_back(version) => {
+          write_file("data/desk.json", versions[Int(version) % versions.size])
+          is_replaced = Int(version) % versions.size != versions.size - 1
+          continue
+        }
+      }
+
+      if is_replaced { return expect_stop(app, line) }
+      _ = replies_to(app, [line])
+      if happening is :change { versions.push(read_file("data/desk.json") else "") }
+      expect read_file("data/desk.json") == versions.last()
+    }
+
+    ending = if is_quit { some("quit") } else { none }
+    if is_replaced { return expect_stop(app, ending) }
+    type_or_end(app, ending)
+    expect app.wait_for_exit(1s) == 0
+    expect run_command("", input: "editors\n").stdout.lines().size == 1 + versions.size
+  })
+}
+
+// The line gets no reply, and the file is left as it is.
+fn expect_stop(app: HostProcess, line: Str?) {
+  (shown, file) = (app.stdout(), read_file("data/desk.json"))
+  type_or_end(app, line)
+  expect app.wait_for_exit(1s) == 1
+  expect app.stdout() == shown and read_file("data/desk.json") == file
+}
+
 test "whatever fails, a change is saved whole or not at all" with scenarios {
   with_desk(() => {
     _ = run_command("", input: evening() + readying("storm"))

@@ -49,6 +49,14 @@ pub fn Storage.save(edit self, desk: Desk) {
       and (@saved == old @saved or last io.save(_, written) returned _ and written == @saved)
   }
 
+  // The file is looked at every time. It then has this desk, unless an empty desk needs none.
+  claim if succeeds {
+    (last io.save(_, written) returned _ and written == encode(desk).bytes)
+      or (last read_if_there(checked) returned found
+        and identical(checked, old @file)
+        and (found else encode(Desk()).bytes) == encode(desk).bytes)
+  }
+
   // It never replaces a desk that this run hasn't seen.
   claim before io.save(file, _) {
     identical(file, old @file)
