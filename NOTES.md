@@ -29,6 +29,8 @@
 16. A handover leaves no story without an editor that had one before.
 17. Adding `™`, `℠` or a private-use character at either end of a subject never changes who is barred.
 18. On a terminal, typing a row's whole slug or name and pressing Enter picks that row.
+19. When a run exits with 0, the next run opens the desk that it last showed, unless the file is touched
+    after the exit.
 
 ## Other rules
 - An embargo with no date is the next time that the clock shows it, so it never starts out lifted. A
@@ -100,6 +102,7 @@
 - History lasts for one run.
 - Only one run at a time can have a desk open. A damaged file or a failed save stops the program with
   exit code 1, and a damaged file is left as it is. So is a file that something else has changed while
-  the desk was open: the next change isn't saved, and stops the program. A missing file is written again.
+  the desk was open, which stops the program in place of the next reply, or as the input ends. A missing
+  file is written again at those times, but a missing folder isn't. A new desk has no file until it changes.
 - A hand edit that leaves a valid desk is trusted, even one that deletes an embargo or a link. One that
   adds a link which bars an editor from a story that they have is damage.

@@ -92,8 +92,8 @@ claim never uses io.save except [storage.Storage.save]
 
 claim never uses files except [files.read, storage.open, storage.Storage.save]
 
-// A reply is only shown once its change has been saved. If a save fails, the program stops, so that
-// the slot never works on a desk that the next run wouldn't have.
+// A reply is only shown once the desk has been saved, even if it hasn't changed. If a save fails,
+// the program stops, so that the slot never works on a desk that the next run wouldn't have.
 fn run(folder: Path) {
   claim before storage.Storage.save(_, saving) {
     last session.Session.step(stepped) returned _ and identical(saving, stepped.desk)
@@ -111,12 +111,14 @@ fn run(folder: Path) {
   local_zone = zone.local(system.time_zone())
   var (saved, opened) = storage.open(folder)
   var session = Session(opened, local_zone)
-  while session.step() is some(reply) {
+  loop {
+    reply = session.step()
     saved.save(session.desk) catch e {
-      fail error.other("that change may not have been saved: {e}")
+      unsaved: LogLine = if saved.is_behind(session.desk) { "that change" } else { "the desk" }
+      fail error.other("{unsaved} may not have been saved: {e}")
     }
 
-    dialog.say(reply)
+    dialog.say(reply else return)
   }
 }
 

@@ -23,8 +23,10 @@ data SavedStory { story: Story, editor: Name? }
 SavedDesk is Json { is_saved = true }
 
 // `saved` is the file as it was last read or written. It shows when there's nothing new to save,
-// and when something else has written there.
-pub type Storage { file: Path, lock: io.Lock, saved: List<u8> }
+// and when something else has written there. A new desk counts as empty, and has no file until it
+// changes.
+pub type Storage { file: Path, lock: io.Lock, saved: List<u8>, is_new: Bool }
+  claim if @is_new { @saved == encode(Desk()).bytes }
 
 // Returns the saved desk, and keeps any other run out of the folder until the Storage is dropped.
 pub fn open(folder: Path) -> (Storage, Desk) {
@@ -37,10 +39,15 @@ pub fn open(folder: Path) -> (Storage, Desk) {
   // undo.
   io.sync(folder)
   file: Path = "{folder}/desk.json"
-  saved = read_if_there(file) else encode(Desk()).into_bytes()
+  found = read_if_there(file)
+  is_new = found is none
+  saved = found else encode(Desk()).into_bytes()
   desk = load(saved)
-  (Storage { file, lock, saved }, desk)
+  (Storage { file, lock, saved, is_new }, desk)
 }
+
+// Whether the desk has changed since it was last read or written.
+pub fn Storage.is_behind(self, desk: Desk) -> Bool { encode(desk).bytes != @saved }
 
 pub fn Storage.save(edit self, desk: Desk) {
   // It only skips a desk that the file already has.
@@ -66,15 +73,16 @@ pub fn Storage.save(edit self, desk: Desk) {
   }
 
   contents = encode(desk).into_bytes()
-  if contents == @saved { return }
 
   // The lock doesn't stop a copy, or a run that began after the folder was moved.
-  if read_if_there(@file) is some(found) and found != @saved {
+  on_disk = read_if_there(@file)
+  if on_disk is some(found) and found != @saved {
     fail error.other("something else has changed desk.json, so it was left as it is")
   }
 
+  if contents == @saved and (on_disk is not none or @is_new) { return }
   io.save(@file, contents)
-  @saved = contents
+  (@saved, @is_new) = (contents, false)
 }
 
 fn read_if_there(file: Path) -> List<u8>? {
