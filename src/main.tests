@@ -1407,6 +1407,19 @@ test "at a terminal, Tab completes both editors of a handover" with scenarios {
   })
 }
 
+test "at a terminal, Tab completes a name as it's typed, with capitals and spaces" with scenarios {
+  (keys, shown) = each(
+    ("handover\rAn\t", "Editor: ann"),
+    ("handover\rBo L\t", "Editor: bo-lee"),
+    ("tag rents\rCit\t", "Subjects: city-hall"),
+    ("tag rents\rcity h\t", "Subjects: city-hall"),
+    ("conflict Bo Lee\rHousing, city h\t\r", "bo-lee is barred from: housing, city-hall.\ndesk>"),
+    ("under City H\t\r", "desk> under city-hall\nUnder:"),
+  )
+  setup = "join Ann\njoin Bo Lee\nconflict Ann\nCity Hall\n" + filing("rents", "Housing", "23:30")
+  with_desk(() => press(terminal_after(setup), keys, shown))
+}
+
 test "at a terminal, a no to a lifted embargo asks for it again" with scenarios {
   (command, reply) = each(
     ("file fire\rAP\rpolice\r23:30\r", "Embargo   Tue 00:01\nState     filed\nEditor    -"),
