@@ -1420,6 +1420,56 @@ test "at a terminal, Tab completes a name as it's typed, with capitals and space
   with_desk(() => press(terminal_after(setup), keys, shown))
 }
 
+// Each place where Tab completes a name: the keys that lead to it, and what its line then begins
+// with.
+table Spot    | keys: Str              | line: Str {
+  story       | "find "                | "desk> find "
+  editor      | " Leave  "             | "desk>  Leave  "
+  subject     | "same "                | "desk> same "
+  slug_asked  | "find\r"               | "Slug: "
+  from_asked  | "handover\r"           | "Editor: "
+  to_asked    | "handover yard\r"      | "To: "
+  one_asked   | "under\r"              | "Subject: "
+  unlink_from | "unlink yard\r"        | "Unlink from: "
+  list_first  | "tag yard\r"           | "Subjects: "
+  after_comma | "tag yard\rNew Yard, " | "Subjects: New Yard, "
+  after_semi  | "under yard\ra, b c;"  | "Under: a, b c;"
+  after_wide  | "same yard\ra\u{ff0c}" | "Same as: a\u{ff0c}"
+}
+
+table WordGap | typed: Str {
+  space       | " "
+  spaces      | "  "
+  hyphen      | "-"
+  underscore  | "_"
+  sign        | "™ "
+  stop        | ". "
+}
+
+type LastWord = first | second | third
+
+// The name's later words each begin another name, which is where Tab could go wrong.
+test "at a terminal, Tab goes by all that's typed of a name, wherever it's asked for" (
+  gaps: [WordGap; 2],
+  is_upper: Bool,
+  end: LastWord,
+) with scenarios {
+  spot = each(Spot.all)
+  var setup = ""
+  for known in ["New York Yankees", "Yard", "Yorkshire"] {
+    setup.add("join {known}\n" + giving(known, known, subjects: known))
+  }
+
+  typed = "New{gaps[0].typed}" + match end {
+    :first => ""
+    :second => "Yo"
+    :third => "York{gaps[1].typed}y"
+  }
+
+  keys = "{spot.keys}{if is_upper { typed.upper_ascii() } else { typed }}\t"
+  with_desk(() => press(terminal_after(setup), keys, "{spot.line}new-york-yankees"))
+}
+
 test "at a terminal, a no to a lifted embargo asks for it again" with scenarios {
   (command, reply) = each(
     ("file fire\rAP\rpolice\r23:30\r", "Embargo   Tue 00:01\nState     filed\nEditor    -"),
