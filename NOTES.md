@@ -99,6 +99,8 @@
 - A terminal asks again after a bad answer. With plain lines the command is given up, and the next
   line is read as a command. A refusal is a reply like any other, so a script goes on after it, and
   the exit code doesn't change.
+- A space or a sign at the end of what's typed ends a word for Tab, so `Bo ` completes to `bo-lee` and
+  not `bob`. If `bo` is there too, Tab offers both, unless what's typed ends in a hyphen.
 - History lasts for one run.
 - Only one run at a time can have a desk open. A damaged file or a failed save stops the program with
   exit code 1, and a damaged file is left as it is. So is a file that something else has changed while

@@ -45,10 +45,13 @@ pub fn parse(line: Str) -> (Command, Text) {
   (command, operand)
 }
 
-// Whether a line that's still being typed has got as far as a command's SUBJECT.
-pub fn is_at_subject(typed: Str) -> Bool {
-  (word, rest) = typed.trim_start().cut(' ')
-  rest is not none and Command.from_name(word.lower_ascii())?.operand == "SUBJECT"
+// Returns what a line that's still being typed has after its command, or all of it if it's still at
+// the command. The Bool is true if that's a SUBJECT.
+pub fn being_typed(line: Str) -> (Str, Bool) {
+  (_, begun) = unicode.split_prefix_where(line, c => c.is_space())
+  (word, rest) = unicode.split_prefix_where(begun, c => not c.is_space())
+  if rest.is_empty() { return (word, false) }
+  (rest, Command.from_name(word.lower_ascii())?.operand == "SUBJECT")
 }
 
 pub fn help() -> Text {

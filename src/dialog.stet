@@ -6,7 +6,7 @@ import screen_io
 import terminal
 import unicode
 import extra/prompt
-import extra/term_ui
+import extra/term_ui { Completions, no_completions }
 import ./menu
 import ./names { Name }
 
@@ -30,11 +30,10 @@ fn can_draw() -> Bool {
   terminal.prompt(_ => true) catch terminal.NoTerminal {} { false }
 }
 
-// Returns none when the input has ended. Tab completes any of the words that `words_for` gives for
-// the line so far.
-pub fn Dialog.read_command(edit self, words_for: fn(Str) -> List<Text>) -> Text? {
+// Returns none when the input has ended. `complete` says what Tab offers for the line so far.
+pub fn Dialog.read_command(edit self, complete: fn(Str) -> Completions) -> Text? {
   if not @has_terminal { return unicode.trim(try @read_plain_line()) }
-  match @edit_line("desk>", words_for) {
+  match @edit_line("desk>", complete) {
     :text(typed) => unicode.trim(typed)
     :interrupted => ""
     :eof => none
@@ -47,10 +46,10 @@ pub fn Dialog.ask<T: Owned>(
   question: Str,
   hint: Str,
   parse: fn(Str) -> T?,
-  words: [Text] = [],
+  complete: fn(Str) -> Completions = no_completions,
 ) -> T {
   loop {
-    if parse(unicode.trim(@read_answer(question, words))) is some(value) { return value }
+    if parse(unicode.trim(@read_answer(question, complete))) is some(value) { return value }
 
     // Asking again would take a script's next line as the answer to the wrong question.
     if not @has_terminal { fail Unanswered { why: hint } }
@@ -85,9 +84,9 @@ pub fn Dialog.confirm(edit self, question: Str) -> Bool {
   })
 }
 
-fn Dialog.read_answer(edit self, question: Str, words: [Text]) -> Text {
+fn Dialog.read_answer(edit self, question: Str, complete: fn(Str) -> Completions) -> Text {
   if @has_terminal {
-    :text(typed) = @edit_line(question, _ => words) else fail canceled
+    :text(typed) = @edit_line(question, complete) else fail canceled
     return typed
   }
 
@@ -101,14 +100,10 @@ fn Dialog.read_plain_line(edit self) -> Text? {
   line.utf8() else fail Unanswered { why: "That isn't UTF-8." }
 }
 
-fn Dialog.edit_line(edit self, label: Str, words_for: fn(Str) -> List<Text>) -> prompt.LineResult {
+fn Dialog.edit_line(edit self, label: Str, complete: fn(Str) -> Completions) -> prompt.LineResult {
   edit line = @lines.get_or_insert(label, prompt.Input.new("{label} ", []))
-  terminal.prompt(screen => with screen_io.ScreenIo = screen {
-    line.read(complete: typed => term_ui.completions(typed, word_breaks, words_for(typed)))
-  })
+  terminal.prompt(screen => with screen_io.ScreenIo = screen { line.read(complete) })
 }
-
-const word_breaks = ascii_set(" ,;")
 
 fn Dialog.pick_by_number(edit self, question: Str, rows: [List<Text>]) -> Size {
   var numbered = List<List<Text>>()

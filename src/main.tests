@@ -1420,6 +1420,15 @@ test "at a terminal, Tab completes a name as it's typed, with capitals and space
   with_desk(() => press(terminal_after(setup), keys, shown))
 }
 
+test "at a terminal, Tab goes as far as several names agree, and then lists them" with scenarios {
+  with_desk(() => {
+    app = terminal_after("join Ann\nconflict Ann\nCity Hall, City Council, Acme, Acme Widgets\n")
+    press(app, "conflict Ann\rCIT\t", "Subjects: city-")
+    press(app, "H\t, Acme™\t", "acme-widgets")
+    expect screen(app).contains("Subjects: city-hall, Acme™\n")
+  })
+}
+
 // Each place where Tab completes a name: the keys that lead to it, and what its line then begins
 // with.
 table Spot    | keys: Str              | line: Str {

@@ -24,6 +24,13 @@ pub fn parse(typed: Str) -> Name? {
   reduce(as_registered(typed, is_private_use))
 }
 
+// Returns what the spelling of a name begins with, if it's still being typed. So "Bo " gives "bo-".
+pub fn parse_start(typed: Str) -> Text? {
+  // One more letter keeps a break at the end from being dropped.
+  longer = try parse("{typed}x")
+  longer.spelling.trim_suffix("x")
+}
+
 // Saved names are read by this too, so a change here changes what an old desk means. It leaves
 // private-use characters in, since an old desk may need them to tell two names apart.
 fn reduce(typed: Str) -> Name? {
@@ -89,6 +96,11 @@ pub fn parse_list(typed: Str) -> List<Name>? {
   }
 
   found
+}
+
+// Returns what's been typed of a list since its last comma or semicolon.
+pub fn last_of_list(typed: Str) -> Str {
+  unicode.split_suffix_where(typed, c => not plain_forms("{c}").chars.any(is_comma_or_semicolon)).1
 }
 
 // Returns none for a list, which `parse` would run together into one name.

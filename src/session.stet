@@ -2,7 +2,9 @@
 import idmap { Id }
 import unicode
 import zone { Zone }
+import extra/term_ui { Completions }
 import ./commands { Command, Mistake }
+import ./completion
 import ./desk { Conflict, Desk, Editor }
 import ./dialog { Dialog, Unanswered }
 import ./links { Link, Relation }
@@ -69,7 +71,7 @@ pub fn Session.step(edit self) -> Text? {
 
   if @is_closed { return none }
   {
-    line = try @dialog.read_command(typed => command_words(@desk, typed))
+    line = try @dialog.read_command(typed => complete_command(@desk, typed))
     if line.is_empty() { return "" }
     (command, operand) = commands.parse(line)
     @run(command, operand)
@@ -123,20 +125,35 @@ const name_hint = "A name needs a letter or a digit, and can't have a tab or a l
 
 // Returns the name that was typed after the command, or asks for one if nothing was.
 fn Session.name_from(edit self, operand: Str, question: Str, known: [Text] = []) -> Name {
-  if operand.is_empty() { return @dialog.ask(question, name_hint, names.parse, known) }
+  if operand.is_empty() {
+    return @dialog.ask(
+      question,
+      name_hint,
+      names.parse,
+      line => completion.of_name(line, line, known),
+    )
+  }
+
   names.parse(operand) else fail Mistake { message: name_hint }
 }
 
 fn Session.ask_subjects(edit self, question: Str = "Subjects:") -> List<Name> {
   hint = "Give one subject or more, with commas between them."
-  @dialog.ask(question, hint, names.parse_list, subject_words(@desk))
+  @dialog.ask(question, hint, names.parse_list, line => complete_subject(@desk, line))
 }
 
-// These are the words that Tab completes.
-fn command_words(desk: Desk, typed: Str) -> List<Text> {
-  if commands.is_at_subject(typed) { return subject_words(desk) }
-  Set.of(Command.all.map(command => "{command.name}") + slug_words(desk) + editor_words(desk))
-    .keys()
+fn complete_command(desk: Desk, line: Str) -> Completions {
+  (typed, is_subject) = commands.being_typed(line)
+  if is_subject {
+    return completion.of_subject(line, typed, subject_words(desk))
+  }
+
+  words = Command.all.map(command => "{command.name}") + slug_words(desk) + editor_words(desk)
+  completion.of_name(line, typed, Set.of(words).keys())
+}
+
+fn complete_subject(desk: Desk, line: Str) -> Completions {
+  completion.of_subject(line, line, subject_words(desk))
 }
 
 fn slug_words(desk: Desk) -> List<Text> { desk.stories.values.map(story => story.slug.spelling) }
