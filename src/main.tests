@@ -1151,6 +1151,24 @@ test "a story that the new editor is barred from stays where it is, and says why
   })
 }
 
+test "a handover warns of a near miss, but not for a story that stays" with scenarios {
+  setup = "join Ann\njoin Bo\nconflict Bo\nSchool Board, Acme\n"
+    + giving("budget", "ann", subjects: "County School Board")
+    + giving("deal", "ann", subjects: "Acme, County School Board")
+    + giving("fire", "ann")
+  transcript = """
+    > handover Ann
+    To:
+    > Bo
+    budget is being edited (bo).
+    bo may have a conflict with county-school-board, having declared school-board.
+    fire is being edited (bo).
+    bo has a conflict with acme.
+    deal stays with ann.
+    """
+  with_desk(() => expect_dialog(transcript, after: setup))
+}
+
 test "a handover doesn't hide who edited a story" with scenarios {
   setup = "join Ann\njoin Bo\n"
     + giving("merger", "ann", subjects: "acme")
