@@ -1169,6 +1169,45 @@ test "a handover warns of a near miss, but not for a story that stays" with scen
   with_desk(() => expect_dialog(transcript, after: setup))
 }
 
+// Most of these are near one another, and two are spellings of one subject.
+table Nearby | typed: Str {
+  board      | "Board"
+  school     | "School Board"
+  joined     | "Schoolboard"
+  county     | "County School Board"
+  hall       | "County Hall"
+  news       | "news"
+}
+
+test "a story is handed over with the warning that the menu of editors gives" (
+  declared: [Nearby; 2],
+  linked: (Nearby, Nearby),
+  tagged: [(Nearby, Nearby); 3],
+) with scenarios {
+  var setup = "join Ann\njoin Bo\njoin Cy\nconflict Cy\nCounty\n"
+    + "conflict Bo\n{declared[0].typed}, {declared[1].typed}\n"
+    + "under {linked.0.typed}\n{linked.1.typed}\n"
+  for n, (first, second) in tagged {
+    setup.add(giving("s{n}", "ann", subjects: "{first.typed}, {second.typed}"))
+  }
+
+  with_desk(() => {
+    app = start_command("")
+    _ = replies_to(app, [setup])
+    var handed = List<Text>(), kept = List<Text>()
+    for n in 0..tagged.size {
+      about_bo = replies_to(app, ["assign s{n}", "ann"]).filter(line => line.starts_with("bo "))
+      if about_bo.any(line => line.starts_with("bo has a conflict")) {
+        kept += about_bo + ["s{n} stays with ann."]
+      } else {
+        handed += ["s{n} is being edited (bo)."] + about_bo
+      }
+    }
+
+    expect replies_to(app, ["handover Ann", "Bo"]) == ["To:"] + handed + kept
+  })
+}
+
 test "a handover doesn't hide who edited a story" with scenarios {
   setup = "join Ann\njoin Bo\n"
     + giving("merger", "ann", subjects: "acme")
