@@ -3,11 +3,6 @@
 ## Open questions about the spec
 - Should a symbol that's a way of writing letters count as them? For now it does, so `Ⓐcme` is `Acme`
   and `№ 10` is `No 10`. But then `AcmeⓇ`, with a circled R in place of `®`, is `acmer`.
-- What should `handover` do with a story that the new editor is barred from? Its ticket gives them
-  all the stories, which rule 2 forbids. For now that story stays with its editor, and the rest are
-  handed over. The other way would be to refuse the whole handover.
-- Should `handover` warn of near misses? For now it doesn't: they go before the menu of editors, and
-  its ticket has no menu and no such line. So a handover skips a warning that `assign` would give.
 
 ## Rules that must always hold
 1. No story is released before its embargo lifts, and cutting an embargo short takes a yes.

@@ -36,7 +36,8 @@ fn Session.hand_over(edit self, from: Id<Editor>) -> Text {
   to = @choose_editor("", "To:")
   if to == from { return "{name} already has those stories." }
   handover = @desk.hand_over(from, to)
-  views.handed_over(@desk, name, handover)
+  near_misses = subject_views.near_misses_among(@desk, to, handover.given)
+  views.handed_over(@desk, name, handover, near_misses)
 }
 
 fn Session.declare_conflicts(edit self, editor: Id<Editor>) -> Text {

@@ -75,18 +75,35 @@ pub fn lost_reach(desk: Desk, kept: Links) -> Text {
 
 // Has a line for each of these editors whose conflict reaches a subject near one of the story's.
 pub fn near_misses(desk: Desk, id: Id<Story>, editors: [Id<Editor>]) -> Text {
-  // Each spelling is tried, since they may not agree on where the words end.
-  known = desk.subjects()
-  neighbors = desk.stories.at(id).subjects
-    .map(subject => (subject, known.filter(one => one.is_near(subject))))
+  neighbors = neighbors_of(desk.stories.at(id), desk.subjects())
   offered = editors.map(editor => desk.editors.at(editor).name).sorted()
-  offered.filter_map(editor => near_miss(desk, editor, neighbors)).join("\n")
+  offered.filter_map(editor => near_miss(editor, reaches_of(desk, editor), neighbors)).join("\n")
 }
 
-// `neighbors` has each of the story's subjects, with those that are near it.
-fn near_miss(desk: Desk, editor: Name, neighbors: [(Name, List<Name>)]) -> Text? {
-  for declared in desk.conflicts_of(editor) {
-    reach = desk.links.reach(declared)
+// Finds the line that `near_misses` would have for this editor, for each of these stories that has
+// one. Asking it about each would search the links and all the subjects again for every story.
+pub fn near_misses_among(desk: Desk, editor: Id<Editor>, ids: [Id<Story>]) -> Map<Id<Story>, Text> {
+  name = desk.editors.at(editor).name
+  reaches = reaches_of(desk, name)
+  reached = desk.subjects().filter(one => reaches.any(((_, reach)) => reach.has(one.letters)))
+  Map.of_pairs(ids.filter_map(id => {
+    (id, try near_miss(name, reaches, neighbors_of(desk.stories.at(id), reached)))
+  }))
+}
+
+// Pairs each of the story's subjects with the known ones that are near it. Each spelling is tried,
+// since they may not agree on where the words end.
+fn neighbors_of(story: Story, known: [Name]) -> List<(Name, List<Name>)> {
+  story.subjects.map(subject => (subject, known.filter(one => one.is_near(subject))))
+}
+
+// Pairs each subject that the editor has declared with all that it reaches.
+fn reaches_of(desk: Desk, editor: Name) -> List<(Name, Set<Text>)> {
+  desk.conflicts_of(editor).map(declared => (declared, desk.links.reach(declared)))
+}
+
+fn near_miss(editor: Name, reaches: [(Name, Set<Text>)], neighbors: [(Name, List<Name>)]) -> Text? {
+  for (declared, reach) in reaches {
     for (subject, near) in neighbors {
       if near.any(one => reach.has(one.letters)) {
         return "{editor} may have a conflict with {subject}, having declared {declared}."

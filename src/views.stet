@@ -137,9 +137,20 @@ pub fn taken_off(desk: Desk, id: Id<Story>, bar: Bar) -> Text {
   "\n{barred(bar)}{freed_lines(desk, [id])}"
 }
 
-// The stories that stay with `from` come last, where they won't be missed.
-pub fn handed_over(desk: Desk, from: Name, handover: Handover) -> Text {
-  given = in_slug_order(desk, handover.given).map(id => position(desk, id))
+// A story's warning comes straight after its line. The stories that stay with `from` come last,
+// where they won't be missed.
+pub fn handed_over(
+  desk: Desk,
+  from: Name,
+  handover: Handover,
+  near_misses: Map<Id<Story>, Text>,
+) -> Text {
+  var given = List<Text>()
+  for id in in_slug_order(desk, handover.given) {
+    given.push(position(desk, id))
+    if near_misses.get(id) is some(warning) { given.push(warning) }
+  }
+
   kept = in_slug_order(desk, handover.kept.keys())
     .map(id => "{barred(handover.kept[id])}\n{desk.stories.at(id).slug} stays with {from}.")
   (given + kept).join("\n")
