@@ -1520,6 +1520,7 @@ test "at a terminal, Tab goes by all that's typed of a name, wherever it's asked
   is_upper: Bool,
   end: LastWord,
 ) with scenarios {
+  set_time_limit(120s)
   spot = each(Spot.all)
   var setup = ""
   for known in ["New York Yankees", "Yard", "Yorkshire"] {
