@@ -1,8 +1,7 @@
 # Notes
 
 ## Open questions about the spec
-- Should a symbol that's a way of writing letters count as them? For now it does, so `Ⓐcme` is `Acme`
-  and `№ 10` is `No 10`. But then `AcmeⓇ`, with a circled R in place of `®`, is `acmer`.
+None.
 
 ## Rules that must always hold
 1. No story is released before its embargo lifts, and cutting an embargo short takes a yes.
@@ -31,7 +30,8 @@
 - An embargo with no date is the next time that the clock shows it, so it never starts out lifted. A
   deadline with no date may be up to six hours in the past. The hour needs two digits.
 - Where the clocks change, an embargo takes the later reading of a time, and a deadline the earlier.
-  With no date, a time that they have already jumped over is the next day's.
+  With no date, a time that they have already jumped over is the next day's for an embargo. An undated
+  deadline there may be today's, and late.
 - An embargo at or before the present moment is questioned as soon as it's typed. After a no, a
   terminal asks for the embargo again, and plain lines give up the command. Deadlines aren't
   questioned, and nor is an embargo that lifts while the question about cutting one short is open.
@@ -41,6 +41,7 @@
 - Subjects are the same if they have the same letters and digits, whatever the case, spacing,
   punctuation and accents on Latin letters. One that's only part of another is a different subject, so
   a conflict with `school-board` doesn't bar `county-school-board` unless they're linked.
+- A symbol that's a way of writing letters counts as them, so `Ⓐcme` is `acme` and `AcmeⓇ` is `acmer`.
 - A line that bars or cautions names the first conflict declared that reaches the story, once all of
   the command's subjects or links are in. Unless the story has that subject, in any spelling, the line
   adds the story's first subject that the conflict reaches.
@@ -67,8 +68,9 @@
 - While either of those two has a conflict that reaches the story, its card ends with a caution, the
   edit's first. It doesn't stop a release.
 - Editors whose names differ only in spacing, punctuation or accents on Latin letters can both be on
-  the desk, and share their conflicts. A subject that both have declared is listed once. A line that
-  bars either of them gives the name that the conflict was declared under.
+  the desk, and share their conflicts. A subject that both have declared is listed once in `editors`
+  only if they spelled it the same. A line that bars either of them gives the name that the conflict
+  was declared under.
 - If an older saved desk gives a story to an editor whose conflict is only punctuated or accented
   differently, the editor is taken off it as the desk opens, with a line on standard error.
 - An older saved desk's names lose their private-use characters as it opens, and an editor who's then
