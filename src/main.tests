@@ -1,12 +1,16 @@
 // These tests run the real main on a simulated machine.
-import extra/tui
 import server/scenarios {
-  CommandResult, HostProcess, becomes_true, check_all_or_nothing, move_clock, power_loss, read_file,
-  remove_file, run_command, set_disk_fault, start_command, write_file,
+  CommandResult, HostProcess, check_all_or_nothing, move_clock, power_loss, read_file, remove_file,
+  run_command, set_disk_fault, start_command, write_file,
 }
 import ./commands
 import ./names { Gap, name, spell }
 import ./night_model { Ending, Model, Step }
+import ./end_to_end/driver {
+  down, exchange, expect_dialog, leave_menu, press, replies_to, screen, terminal_after, type_or_end,
+  up,
+}
+import ./end_to_end/setups { evening, filing, giving, readying }
 
 // In this zone, the machine starts at 18:00 on Monday 1 March 2027.
 fn with_desk(scene: fn()) {
@@ -19,35 +23,6 @@ fn with_late_desk(scene: fn()) {
     move_clock(5h - 24h * 53)
     scene()
   })
-}
-
-// Runs the program once, and checks the whole dialog. The lines that begin with ">" are typed, and
-// the others are what it has to print. `after` is typed first, and its replies aren't checked.
-fn expect_dialog(transcript: Str, after: Str = "") {
-  var input = "{after}help\n", stdout = ""
-  for line in transcript.lines() {
-    if line.strip_prefix(">") is some(typed) {
-      input.add("{typed}\n")
-    } else {
-      stdout.add("{line}\n")
-    }
-  }
-
-  result = run_command("", input: input)
-  (_, replies) = result.stdout.cut_text("{commands.help()}\n")
-  expect replies == stdout
-  expect result.exit_code == 0 and result.stderr == ""
-}
-
-fn filing(slug: Str, subjects: Str, due: Str, embargo: Str = "none") -> Text {
-  "file {slug}\nAP\n{subjects}\n{due}\n{embargo}\n"
-}
-
-// Two editors and two stories. The budget is under embargo, and Ann is barred from it.
-fn evening() -> Text {
-  "join ann\njoin bo\nconflict ann\nschool board\n"
-    + filing("budget", "taxes, School-Board", "23:30", embargo: "00:01")
-    + filing("storm", "weather", "21:00")
 }
 
 test "editors join, declare conflicts and leave" with scenarios {
@@ -310,10 +285,6 @@ test "a story is edited, headlined and sent back" with scenarios {
   with_desk(() => expect_dialog(transcript, after: evening() + "assign storm\nann\n"))
 }
 
-fn readying(slug: Str) -> Text {
-  "assign {slug}\nbo\nedited {slug}\nheadline {slug}\nBig news\n"
-}
-
 test "a release is confirmed, and is final" with scenarios {
   transcript = """
     > release budget
@@ -352,13 +323,6 @@ test "nothing but a yes releases a story" with scenarios {
     result = run_command("", input: "{evening()}{readying("storm")}release storm\n{answer}")
     expect result.stdout.contains("Release storm?") and not result.stdout.contains("been released")
   })
-}
-
-// Types into a program that's still running, and waits for the end of its reply.
-fn exchange(app: HostProcess, typed: Str, reply: Str) {
-  seen = app.stdout().size
-  app.type_text(typed)
-  expect becomes_true(1s, () => app.stdout()[seen..].ends_with("{reply}\n"))
 }
 
 test "an embargo is judged by the clock at the moment of the yes" with scenarios {
@@ -972,11 +936,6 @@ test "spike removes an unreleased story, and clear the released ones" with scena
   with_desk(() => expect_dialog(transcript, after: released))
 }
 
-// Files a story about the news, and gives it to the editor.
-fn giving(slug: Str, editor: Str, subjects: Str = "news", embargo: Str = "none") -> Text {
-  filing(slug, subjects, "23:30", embargo) + "assign {slug}\n{editor}\n"
-}
-
 test "a handover gives all of an editor's stories to another, and is saved" with scenarios {
   setup = "join Ann\njoin Bo\njoin Cy\n"
     + ["obit", "fire", "budget"].map(slug => giving(slug, "ann")).join("")
@@ -1227,35 +1186,11 @@ test "help lists handover after leave" {
   expect listed.contains(" leave handover ")
 }
 
-// Types the keys at a terminal, and waits for the screen to end with the text.
-fn press(app: HostProcess, keys: Str, expected: Str) {
-  app.type_text(keys)
-  _ = becomes_true(1s, () => screen(app).ends_with(expected))
-  expect screen(app).last_bytes(expected.size) == expected
-}
-
-fn screen(app: HostProcess) -> Text {
-  var pane = tui.Pane.new(80, 24, 0)
-  _ = pane.push(app.terminal_output().bytes)
-  pane.frame(0).text().trim_end()
-}
-
-// Types the setup as plain lines, and then opens that desk at a terminal.
-fn terminal_after(setup: Str) -> HostProcess {
-  _ = run_command("", input: setup)
-  app = start_command("", has_terminal: true)
-  press(app, "", "desk>")
-  app
-}
-
 fn evening_at_terminal() -> HostProcess {
   app = start_command("", has_terminal: true)
   press(app, evening().replace("\n", "\r"), "Editor    -\ndesk>")
   app
 }
-
-const up = "\u{1b}[A"
-const down = "\u{1b}[B"
 
 test "at a terminal, a story goes from the menu to a confirmed release" with scenarios {
   with_desk(() => {
@@ -1318,9 +1253,6 @@ fn type_name(app: HostProcess, wanted: Alike, rows: [Alike]) -> Alike? {
   app.type_text("{wanted.typed}\r")
   if rows.has(wanted) { wanted } else { rows.first_where(row => row.shown.contains(wanted.shown)) }
 }
-
-// Fails unless the menu is still open.
-fn leave_menu(app: HostProcess) { press(app, "\u{3}", "Canceled. Nothing has changed.\ndesk>") }
 
 test "at a terminal, a menu of stories goes by slugs alone" (
   first: Alike,
@@ -1631,11 +1563,6 @@ test "a file that's removed under the open desk is written again" with scenarios
   })
 }
 
-// Types the line, or with none, ends the input.
-fn type_or_end(app: HostProcess, line: Str?) {
-  if line is some(typed) { app.type_text("{typed}\n") } else { app.close_input() }
-}
-
 test "a removed file is written again though nothing has changed" with scenarios {
   listed = "EDITOR  STORIES  CONFLICTS\nann     -        acme"
   with_desk(() => {
@@ -1931,15 +1858,6 @@ test "a command that isn't UTF-8 is refused, and not read as another" with scena
 
       """
   })
-}
-
-// Types the lines, and returns all that they print, with one space between words. An unknown
-// command marks the end, so this fails if the program asks more questions than the lines answer.
-fn replies_to(app: HostProcess, typed: [Text]) -> List<Text> {
-  seen = app.stdout().size
-  end = "There's no command \"end\". Type help for the list."
-  exchange(app, typed.map(line => "{line}\n").join("") + "end\n", end)
-  app.stdout()[seen..].trim_suffix("{end}\n").lines().map(line => line.words().list().join(" "))
 }
 
 // Types each step into the real program, and then compares all that it shows with the model.
