@@ -7,8 +7,8 @@ import ./commands
 import ./names { Gap, name, spell }
 import ./night_model { Ending, Model, Step }
 import ./end_to_end/driver {
-  down, exchange, expect_dialog, leave_menu, press, replies_to, screen, terminal_after, type_or_end,
-  up,
+  desk_file, down, exchange, expect_dialog, leave_menu, press, replies_to, saved_desk, screen,
+  terminal_after, type_or_end, up,
 }
 import ./end_to_end/setups { evening, filing, giving, readying }
 
@@ -779,9 +779,9 @@ test "nothing but a yes removes a link" with scenarios {
   answer = each("n\n", "\n", "yes please\n", "b\n", "")
   with_desk(() => {
     _ = run_command("", input: "under a\nb\n")
-    saved = read_file("data/desk.json")
+    saved = read_file(desk_file)
     expect run_command("", input: "unlink a\nb\n{answer}").stdout.contains("Unlink a from b?")
-    expect read_file("data/desk.json") == saved
+    expect read_file(desk_file) == saved
   })
 }
 
@@ -801,7 +801,7 @@ test "a link needs two different subjects, and a repeated one changes nothing" w
       > subjects
       No subjects are on the desk.
       """)
-    expect read_file("data/desk.json") is none
+    expect read_file(desk_file) is none
     linking = """
       > under
       Subject:
@@ -815,9 +815,9 @@ test "a link needs two different subjects, and a repeated one changes nothing" w
       b        0        -     -
       """
     expect_dialog(linking)
-    saved = read_file("data/desk.json")
+    saved = read_file(desk_file)
     expect_dialog(linking)
-    expect read_file("data/desk.json") == saved
+    expect read_file(desk_file) == saved
   })
 }
 
@@ -1186,15 +1186,10 @@ test "help lists handover after leave" {
   expect listed.contains(" leave handover ")
 }
 
-fn evening_at_terminal() -> HostProcess {
-  app = start_command("", has_terminal: true)
-  press(app, evening().replace("\n", "\r"), "Editor    -\ndesk>")
-  app
-}
-
-test "at a terminal, a story goes from the menu to a confirmed release" with scenarios {
+test "at a terminal, a story goes from its filing to a confirmed release" with scenarios {
   with_desk(() => {
-    app = evening_at_terminal()
+    app = terminal_after("")
+    press(app, evening().replace("\n", "\r"), "Editor    -\ndesk>")
     press(app, "next\r", "budget  Mon 23:30  filed  -  embargo Tue 00:01")
     press(app, "\r", "bo   0 stories")
     press(app, "{down}\r", "storm is being edited (bo).\ndesk>")
@@ -1357,7 +1352,7 @@ test "at a terminal, an Enter from before a menu appears doesn't answer it" with
 
 test "at a terminal, the slug prompt remembers earlier slugs" with scenarios {
   with_desk(() => {
-    app = evening_at_terminal()
+    app = terminal_after(evening())
     press(app, "find\rudg\r", "Editor    -\ndesk>")
     press(app, "list\rback\r{up}", "Slug: udg")
   })
@@ -1365,7 +1360,7 @@ test "at a terminal, the slug prompt remembers earlier slugs" with scenarios {
 
 test "at a terminal, subjects that are pasted on two lines aren't run together" with scenarios {
   with_desk(() => {
-    app = evening_at_terminal()
+    app = terminal_after(evening())
     press(app, "conflict bo\r", "Subjects:")
     press(app, "\u{1b}[200~Weather\nAcme\u{1b}[201~\r", "with commas between them.\nSubjects:")
     press(app, "Weather, Acme\r", "bo is barred from: weather, acme.\ndesk>")
@@ -1374,7 +1369,7 @@ test "at a terminal, subjects that are pasted on two lines aren't run together" 
 
 test "at a terminal, Tab completes subjects where one is wanted, and not elsewhere" with scenarios {
   with_desk(() => {
-    app = evening_at_terminal()
+    app = terminal_after(evening())
     press(app, "under wea\t\rstocks, tax\t\r", "weather is under taxes.\ndesk>")
     press(app, "same\rsto\t\rsch\t\r", "stocks is the same as school-board.\ndesk>")
     press(app, "unlink sto\t\rtaxes, wea\t\r", "Give one subject, with no commas.\nUnlink from:")
@@ -1388,7 +1383,7 @@ test "at a terminal, Tab completes subjects where one is wanted, and not elsewhe
 test "at a terminal, Tab completes both editors of a handover" with scenarios {
   asking = each("handover an\t\r", "handover\ran\t\r")
   with_desk(() => {
-    app = evening_at_terminal()
+    app = terminal_after(evening())
     press(app, "assign storm\r", "bo   0 stories")
     press(app, "\r", "storm is being edited (ann).\ndesk>")
     press(app, asking, "To:")
@@ -1475,7 +1470,7 @@ test "at a terminal, a no to a lifted embargo asks for it again" with scenarios 
     ("embargo storm\r", "storm has an embargo until Tue 00:01."),
   )
   with_desk(() => {
-    app = evening_at_terminal()
+    app = terminal_after(evening())
     question = "An embargo until Mon 00:01 has already lifted. Is that right? [y/N]"
     press(app, "{command}2027-03-01 00:01\r", question)
     press(app, "n\r", "Embargo (a time, or none):")
@@ -1490,7 +1485,7 @@ test "at a terminal, Ctrl-C gives up one command and not the desk" with scenario
     ("spike storm\r", "Spike storm? [y/N]"),
   )
   with_desk(() => {
-    app = evening_at_terminal()
+    app = terminal_after(evening())
     press(app, keys, shown)
     press(app, "\u{3}", "Canceled. Nothing has changed.\ndesk>")
   })
@@ -1498,7 +1493,7 @@ test "at a terminal, Ctrl-C gives up one command and not the desk" with scenario
 
 test "at a terminal, Ctrl-C at the prompt drops the line and not the desk" with scenarios {
   with_desk(() => {
-    app = evening_at_terminal()
+    app = terminal_after(evening())
     press(app, "spike storm\u{3}", "\ndesk>")
     press(app, "join cy\r", "cy has joined the desk.\ndesk>")
   })
@@ -1541,13 +1536,13 @@ test "a second terminal can't open the same desk" with scenarios {
 test "a desk that's put in place of the open one isn't overwritten" with scenarios {
   with_desk(() => {
     _ = run_command("other", input: evening())
-    other = read_file("other/desk.json") else panic("the desk was saved")
+    other = saved_desk("other/desk.json")
     app = start_command("")
     exchange(app, "join cy\n", "cy has joined the desk.")
-    write_file("data/desk.json", other)
+    write_file(desk_file, other)
     app.type_text("join di\n")
     exit_code = app.wait_for_exit(1s)
-    expect read_file("data/desk.json") == other
+    expect read_file(desk_file) == other
     expect exit_code == 1 and not app.stdout().contains("di has joined")
   })
 }
@@ -1556,7 +1551,7 @@ test "a file that's removed under the open desk is written again" with scenarios
   with_desk(() => {
     app = start_command("")
     exchange(app, "join cy\n", "cy has joined the desk.")
-    remove_file("data/desk.json")
+    remove_file(desk_file)
     app.type_text("join di\nquit\n")
     expect app.wait_for_exit(1s) == 0
     expect_dialog("> join cy\ncy is already on the desk.")
@@ -1568,11 +1563,11 @@ test "a removed file is written again though nothing has changed" with scenarios
   with_desk(() => {
     app = start_command("")
     exchange(app, "join Ann\nconflict Ann\nAcme\n", "ann is barred from: acme.")
-    saved = read_file("data/desk.json")
-    remove_file("data/desk.json")
+    saved = read_file(desk_file)
+    remove_file(desk_file)
     exchange(app, "editors\n", listed)
-    expect read_file("data/desk.json") == saved
-    remove_file("data/desk.json")
+    expect read_file(desk_file) == saved
+    remove_file(desk_file)
     type_or_end(app, each(some("quit"), none))
     expect app.wait_for_exit(1s) == 0
     expect_dialog("> editors\n{listed}")
@@ -1582,7 +1577,7 @@ test "a removed file is written again though nothing has changed" with scenarios
 test "a new desk needs no file" with scenarios {
   with_desk(() => {
     expect_dialog("> list\nNo stories are on the desk.{each("\n> quit", "")}")
-    expect read_file("data/desk.json") is none
+    expect read_file(desk_file) is none
   })
 }
 
@@ -1596,15 +1591,15 @@ test "an older copy that's put back stops the desk, though nothing has changed" 
   with_desk(() => {
     app = start_command("")
     exchange(app, "join Ann\n", "ann has joined the desk.")
-    older = read_file("data/desk.json") else panic("the desk was saved")
+    older = saved_desk()
     exchange(app, "conflict Ann\nAcme\n", "ann is barred from: acme.")
-    write_file("data/desk.json", older)
+    write_file(desk_file, older)
     seen = app.stdout().size
     type_or_end(app, line)
     expect app.wait_for_exit(1s) == 1
     expect app.stdout()[seen..] == asked
     expect app.stderr().contains("something else has changed desk.json")
-    expect read_file("data/desk.json") == older
+    expect read_file(desk_file) == older
   })
 }
 
@@ -1612,7 +1607,7 @@ test "a removed file that can't be written again stops the desk" with scenarios 
   with_desk(() => {
     app = start_command("")
     exchange(app, "join Ann\n", "ann has joined the desk.")
-    remove_file("data/desk.json")
+    remove_file(desk_file)
     set_disk_fault(:full)
     type_or_end(app, each(some("editors"), some("quit"), none))
     expect app.wait_for_exit(1s) == 1
@@ -1630,7 +1625,7 @@ test "whatever happens to its file, a run goes on only if the file has its desk"
   with_desk(() => {
     app = start_command("")
     exchange(app, "join e0\n", "e0 has joined the desk.")
-    var versions: List<Text> = [read_file("data/desk.json") else panic("the desk was saved")]
+    var versions: List<Text> = [saved_desk()]
     var is_replaced = false
     for happening in happenings {
       line = match happening {
@@ -1639,12 +1634,12 @@ test "whatever happens to its file, a run goes on only if the file has its desk"
         :mistake => "dance"
         :blank => ""
         :remove => {
-          if read_file("data/desk.json") is not none { remove_file("data/desk.json") }
+          if read_file(desk_file) is not none { remove_file(desk_file) }
           is_replaced = false
           continue
         }
         :put_back(version) => {
-          write_file("data/desk.json", versions[Int(version) % versions.size])
+          write_file(desk_file, versions[Int(version) % versions.size])
           is_replaced = Int(version) % versions.size != versions.size - 1
           continue
         }
@@ -1652,8 +1647,8 @@ test "whatever happens to its file, a run goes on only if the file has its desk"
 
       if is_replaced { return expect_stop(app, line) }
       _ = replies_to(app, [line])
-      if happening is :change { versions.push(read_file("data/desk.json") else "") }
-      expect read_file("data/desk.json") == versions.last()
+      if happening is :change { versions.push(saved_desk()) }
+      expect read_file(desk_file) == versions.last()
     }
 
     ending = if is_quit { some("quit") } else { none }
@@ -1666,10 +1661,10 @@ test "whatever happens to its file, a run goes on only if the file has its desk"
 
 // The line gets no reply, and the file is left as it is.
 fn expect_stop(app: HostProcess, line: Str?) {
-  (shown, file) = (app.stdout(), read_file("data/desk.json"))
+  (shown, file) = (app.stdout(), read_file(desk_file))
   type_or_end(app, line)
   expect app.wait_for_exit(1s) == 1
-  expect app.stdout() == shown and read_file("data/desk.json") == file
+  expect app.stdout() == shown and read_file(desk_file) == file
 }
 
 test "whatever fails, a change is saved whole or not at all" with scenarios {
@@ -1698,10 +1693,10 @@ test "a release that can't be saved isn't reported as done" with scenarios {
 
 test "a damaged file is reported and left alone" with scenarios {
   with_desk(() => {
-    write_file("data/desk.json", `{"editors": [`)
+    write_file(desk_file, `{"editors": [`)
     result = run_command("", input: "join ann\n")
     expect result.exit_code == 1 and result.stderr.starts_with("copydesk: desk.json is damaged")
-    expect read_file("data/desk.json") == `{"editors": [`
+    expect read_file(desk_file) == `{"editors": [`
   })
 }
 
@@ -1712,18 +1707,41 @@ test "a file that gives a story to a barred or missing editor is reported" with 
   )
   with_desk(() => {
     _ = run_command("", input: evening() + readying("budget"))
-    saved = read_file("data/desk.json") else panic("the desk was saved")
-    write_file("data/desk.json", saved.replace(`"editor": "bo"`, "\"editor\": \"{editor}\""))
+    saved = saved_desk()
+    write_file(desk_file, saved.replace(`"editor": "bo"`, "\"editor\": \"{editor}\""))
     expect run_command("", input: "list\n")
       == CommandResult { exit_code: 1, stderr: "copydesk: desk.json is damaged: {why}\n" }
   })
 }
 
+// Writes a file as an older version did, with no links and no record of who took a step. Its one
+// editor has all the stories. A conflict is an editor and a subject, and a story a slug and a
+// subject.
+fn write_older_desk(
+  editor: Str,
+  conflicts: [(Str, Str)],
+  stories: [(Str, Str)],
+  progress: Str = `"state": "editing"`,
+) {
+  declared = conflicts.map(((who, subject)) => """
+    \{"editor": "{who}", "subject": "{subject}"}
+    """)
+  assigned = stories.map(((slug, subject)) => """
+    \{"editor": "{editor}", "story": \{"slug": "{slug}", "source": "AP", "subjects": ["{subject}"],
+    "deadline": "2099-01-08T14:30:00Z", {progress}}}
+    """)
+  contents = """
+    \{"editors": ["{editor}"], "conflicts": [{declared.join(", ")}],
+    "stories": [{assigned.join(", ")}]}
+    """
+  write_file(desk_file, contents)
+}
+
 test "an older file opens, without an editor whose conflict had been missed" with scenarios {
   with_desk(() => {
     _ = run_command("", input: evening() + "assign storm\nann\n")
-    saved = read_file("data/desk.json") else panic("the desk was saved")
-    write_file("data/desk.json", saved.replace("weather", "schoolboard"))
+    saved = saved_desk()
+    write_file(desk_file, saved.replace("weather", "schoolboard"))
     result = run_command("", input: "edited storm\n")
     expect result == CommandResult {
       stdout: "No: that story needs an editor first.\n",
@@ -1735,15 +1753,7 @@ test "an older file opens, without an editor whose conflict had been missed" wit
 test "an older file opens, without an editor whose conflict had other accents" with scenarios {
   (editor, subject) = each(("josé", "nestle"), ("jose", "nestlé"))
   with_desk(() => {
-    _ = run_command("", input: "join bo\n")
-    write_file(
-      "data/desk.json",
-      """
-        \{"editors": ["{editor}"], "conflicts": [\{"editor": "josé", "subject": "nestlé"}],
-        "stories": [\{"editor": "{editor}", "story": \{"slug": "cocoa", "source": "AP",
-        "subjects": ["{subject}"], "deadline": "2027-03-01T14:30:00Z", "state": "editing"}}]}
-        """,
-    )
+    write_older_desk(editor, conflicts: [("josé", "nestlé")], stories: [("cocoa", subject)])
     expect run_command("", input: "edited cocoa\n") == CommandResult {
       stdout: "No: that story needs an editor first.\n",
       stderr: "copydesk: josé has a conflict with nestlé. cocoa needs another editor.\n",
@@ -1753,15 +1763,7 @@ test "an older file opens, without an editor whose conflict had other accents" w
 
 test "an older file opens, without an editor whom a private-use character let past" with scenarios {
   with_desk(() => {
-    _ = run_command("", input: "join bo\n")
-    write_file(
-      "data/desk.json",
-      """
-        \{"editors": ["ann"], "conflicts": [\{"editor": "ann", "subject": "apple"}],
-        "stories": [\{"editor": "ann", "story": \{"slug": "phone", "source": "AP",
-        "subjects": ["\u{f8ff}apple"], "deadline": "2027-03-01T14:30:00Z", "state": "editing"}}]}
-        """,
-    )
+    write_older_desk("ann", conflicts: [("ann", "apple")], stories: [("phone", "\u{f8ff}apple")])
     expect run_command("", input: "edited phone\n") == CommandResult {
       stdout: "No: that story needs an editor first.\n",
       stderr: "copydesk: ann has a conflict with apple. phone needs another editor.\n",
@@ -1779,8 +1781,8 @@ test "an older file opens, though its names only differed by private-use charact
     + giving("logo", "ann", subjects: "Q")
   with_desk(() => {
     _ = run_command("", input: setup)
-    saved = read_file("data/desk.json") else panic("the desk was saved")
-    write_file("data/desk.json", saved.replace("q", "\u{f8ff}"))
+    saved = saved_desk()
+    write_file(desk_file, saved.replace("q", "\u{f8ff}"))
     expect run_command("", input: "quit\n") == CommandResult {
       stderr: """
         copydesk: A name with no letters is now uf8ff.
@@ -1824,15 +1826,8 @@ test "a saved acmetm stays as it is, and can be linked" with scenarios {
 
 test "the steps in an older file have no record, and give no caution" with scenarios {
   with_desk(() => {
-    _ = run_command("", input: "join bo\n")
-    write_file(
-      "data/desk.json",
-      """
-        \{"editors": ["ann"], "conflicts": [], "stories": [\{"editor": "ann", "story": \{
-        "slug": "merger", "source": "AP", "subjects": ["acme"], "deadline": "2027-03-01T14:30:00Z",
-        "state": "ready", "headline": "Big news", "send_backs": []}}]}
-        """,
-    )
+    ready = `"state": "ready", "headline": "Big news", "send_backs": []`
+    write_older_desk("ann", conflicts: [], stories: [("merger", "acme")], progress: ready)
     result = run_command("", input: "conflict ann\nacme\nfind merger\n")
     expect result.stdout.ends_with("Editor    -\nHeadline  Big news\n")
   })

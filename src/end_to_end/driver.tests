@@ -1,6 +1,6 @@
 // The ways that a test types into the running program, and reads what it shows and saves.
 import extra/tui
-import server/scenarios { HostProcess, becomes_true, run_command, start_command }
+import server/scenarios { HostProcess, becomes_true, read_file, run_command, start_command }
 import ../commands
 
 // Runs the program once, and checks the whole dialog. The lines that begin with ">" are typed, and
@@ -69,3 +69,10 @@ pub fn leave_menu(app: HostProcess) { press(app, "\u{3}", "Canceled. Nothing has
 
 pub const up = "\u{1b}[A"
 pub const down = "\u{1b}[B"
+
+// Where the desk is saved, if the command line names no folder.
+pub const desk_file = "data/desk.json"
+
+pub fn saved_desk(file: Str = desk_file) -> Text {
+  read_file(file) else panic("the desk was saved")
+}
