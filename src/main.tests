@@ -1,11 +1,10 @@
 // These tests run the real main on a simulated machine.
 import server/scenarios {
-  CommandResult, HostProcess, check_all_or_nothing, move_clock, power_loss, read_file, remove_file,
-  run_command, set_disk_fault, start_command, write_file,
+  CommandResult, HostProcess, check_all_or_nothing, move_clock, read_file, remove_file, run_command,
+  set_disk_fault, start_command, write_file,
 }
 import ./commands
 import ./names { Gap, name, spell }
-import ./night_model { Ending, Model, Step }
 import ./end_to_end/driver {
   desk_file, down, exchange, expect_dialog, leave_menu, press, replies_to, saved_desk, screen,
   terminal_after, type_or_end, up,
@@ -13,12 +12,12 @@ import ./end_to_end/driver {
 import ./end_to_end/setups { evening, filing, giving, readying }
 
 // In this zone, the machine starts at 18:00 on Monday 1 March 2027.
-fn with_desk(scene: fn()) {
+pub fn with_desk(scene: fn()) {
   scenarios.run(main, autostart: false, settings: ["TZ=JST-9"], scene)
 }
 
 // Starts at 23:00 on Thursday 7 January 2027.
-fn with_late_desk(scene: fn()) {
+pub fn with_late_desk(scene: fn()) {
   with_desk(() => {
     move_clock(5h - 24h * 53)
     scene()
@@ -1691,148 +1690,6 @@ test "a release that can't be saved isn't reported as done" with scenarios {
   })
 }
 
-test "a damaged file is reported and left alone" with scenarios {
-  with_desk(() => {
-    write_file(desk_file, `{"editors": [`)
-    result = run_command("", input: "join ann\n")
-    expect result.exit_code == 1 and result.stderr.starts_with("copydesk: desk.json is damaged")
-    expect read_file(desk_file) == `{"editors": [`
-  })
-}
-
-test "a file that gives a story to a barred or missing editor is reported" with scenarios {
-  (editor, why) = each(
-    ("ann", "ann has a conflict with school-board."),
-    ("cy", "a story has an editor that it can't have"),
-  )
-  with_desk(() => {
-    _ = run_command("", input: evening() + readying("budget"))
-    saved = saved_desk()
-    write_file(desk_file, saved.replace(`"editor": "bo"`, "\"editor\": \"{editor}\""))
-    expect run_command("", input: "list\n")
-      == CommandResult { exit_code: 1, stderr: "copydesk: desk.json is damaged: {why}\n" }
-  })
-}
-
-// Writes a file as an older version did, with no links and no record of who took a step. Its one
-// editor has all the stories. A conflict is an editor and a subject, and a story a slug and a
-// subject.
-fn write_older_desk(
-  editor: Str,
-  conflicts: [(Str, Str)],
-  stories: [(Str, Str)],
-  progress: Str = `"state": "editing"`,
-) {
-  declared = conflicts.map(((who, subject)) => """
-    \{"editor": "{who}", "subject": "{subject}"}
-    """)
-  assigned = stories.map(((slug, subject)) => """
-    \{"editor": "{editor}", "story": \{"slug": "{slug}", "source": "AP", "subjects": ["{subject}"],
-    "deadline": "2099-01-08T14:30:00Z", {progress}}}
-    """)
-  contents = """
-    \{"editors": ["{editor}"], "conflicts": [{declared.join(", ")}],
-    "stories": [{assigned.join(", ")}]}
-    """
-  write_file(desk_file, contents)
-}
-
-test "an older file opens, without an editor whose conflict had been missed" with scenarios {
-  with_desk(() => {
-    _ = run_command("", input: evening() + "assign storm\nann\n")
-    saved = saved_desk()
-    write_file(desk_file, saved.replace("weather", "schoolboard"))
-    result = run_command("", input: "edited storm\n")
-    expect result == CommandResult {
-      stdout: "No: that story needs an editor first.\n",
-      stderr: "copydesk: ann has a conflict with school-board. storm needs another editor.\n",
-    }
-  })
-}
-
-test "an older file opens, without an editor whose conflict had other accents" with scenarios {
-  (editor, subject) = each(("josé", "nestle"), ("jose", "nestlé"))
-  with_desk(() => {
-    write_older_desk(editor, conflicts: [("josé", "nestlé")], stories: [("cocoa", subject)])
-    expect run_command("", input: "edited cocoa\n") == CommandResult {
-      stdout: "No: that story needs an editor first.\n",
-      stderr: "copydesk: josé has a conflict with nestlé. cocoa needs another editor.\n",
-    }
-  })
-}
-
-test "an older file opens, without an editor whom a private-use character let past" with scenarios {
-  with_desk(() => {
-    write_older_desk("ann", conflicts: [("ann", "apple")], stories: [("phone", "\u{f8ff}apple")])
-    expect run_command("", input: "edited phone\n") == CommandResult {
-      stdout: "No: that story needs an editor first.\n",
-      stderr: "copydesk: ann has a conflict with apple. phone needs another editor.\n",
-    }
-  })
-}
-
-test "an older file opens, though its names only differed by private-use characters"
-    with scenarios {
-  // Each Q stands for the Apple logo.
-  setup = "join Ann\njoin AnnQ\njoin Q\nconflict AnnQ\nAlphabet, Q\n"
-    + "same QApple\nApple\nunder QGoogle\nAlphabet\n"
-    + giving("Qdeal", "ann", subjects: "Google")
-    + giving("deal", "annq", subjects: "QApple, Apple")
-    + giving("logo", "ann", subjects: "Q")
-  with_desk(() => {
-    _ = run_command("", input: setup)
-    saved = saved_desk()
-    write_file(desk_file, saved.replace("q", "\u{f8ff}"))
-    expect run_command("", input: "quit\n") == CommandResult {
-      stderr: """
-        copydesk: A name with no letters is now uf8ff.
-        copydesk: Two editors called ann are now one.
-        copydesk: A second story called deal is now deal-2.
-        copydesk: ann has a conflict with uf8ff. logo needs another editor.
-        copydesk: ann has a conflict with alphabet, which covers google. deal-2 needs another editor.
-
-        """,
-    }
-
-    expect_dialog("""
-      > editors
-      EDITOR  STORIES  CONFLICTS
-      ann     deal     alphabet, uf8ff
-      uf8ff   -        -
-      > subjects
-      SUBJECT   STORIES  BARS  LINKS
-      alphabet  0        ann   -
-      apple     1        -     -
-      google    1        ann   under alphabet
-      uf8ff     1        ann   -
-      """)
-  })
-}
-
-test "a saved acmetm stays as it is, and can be linked" with scenarios {
-  transcript = """
-    > same acmetm
-    Same as:
-    > Acme™
-    acmetm is the same as acme.
-    ann has a conflict with acme, which covers acmetm.
-    deal needs another editor.
-    """
-  with_desk(() => {
-    _ = run_command("", input: "join Ann\nconflict Ann\nAcme\n" + giving("deal", "ann", "acmetm"))
-    expect_dialog(transcript)
-  })
-}
-
-test "the steps in an older file have no record, and give no caution" with scenarios {
-  with_desk(() => {
-    ready = `"state": "ready", "headline": "Big news", "send_backs": []`
-    write_older_desk("ann", conflicts: [], stories: [("merger", "acme")], progress: ready)
-    result = run_command("", input: "conflict ann\nacme\nfind merger\n")
-    expect result.stdout.ends_with("Editor    -\nHeadline  Big news\n")
-  })
-}
-
 test "a subject that isn't UTF-8 is refused, and not read as another" with scenarios {
   with_desk(() => {
     result = run_command("", input: concat(["join ann\nconflict ann\ncaf", [0xe9], "\neditors\n"]))
@@ -1853,102 +1710,4 @@ test "a command that isn't UTF-8 is refused, and not read as another" with scena
 
       """
   })
-}
-
-// Types each step into the real program, and then compares all that it shows with the model.
-fn expect_night(steps: [Step]) {
-  with_desk(() => {
-    var model = Model(), app = start_command("")
-    move_clock(1h * (model.now - 18))
-    var began = Clock.monotonic()
-    for step in steps {
-      // Typing takes time, and the model's clock stays on the hour.
-      move_clock(began - Clock.monotonic())
-      began = Clock.monotonic()
-      if step is :set_clock(hour) { move_clock(1h * (hour - model.now)) }
-      if step is :restart(ending) {
-        match ending {
-          :quit => app.type_text("quit\n")
-          :killed => app.signal(:kill)
-          :power_cut => power_loss()
-        }
-
-        expect app.wait_for_exit(1s) is not none
-        app = start_command("")
-      }
-
-      // An answer to a question that wasn't asked would be read as a command.
-      replies = replies_to(app, model.take_step(step))
-      expect not replies.any(line => line.starts_with("There's no command"))
-      expect replies_to(app, model.survey()) == model.report()
-    }
-  })
-}
-
-// It has every kind of step, and ends with a story in each of the last three states.
-const full_night: List<Step> = [
-  :join(:joanna),
-  :conflict(:ann, :steel, :steel),
-  :leave(:ann),
-  :join(:ann),
-  :file(:storm, :schools, 24, :dated(22, false)),
-  :file(:storm, :schools, 24, :no_embargo),
-  :file(:budget_cuts, :steel, 23, :undated(24)),
-  :file(:budget, :steel, 23, :dated(25, false)),
-  :next(:ann),
-  :assign(:storm, :joanna),
-  :edited(:budget),
-  :edited(:storm),
-  :headline(:storm, :quoted),
-  :headline(:budget, :plain),
-  :back(:budget, :quoted),
-  :headline(:budget, :quoted),
-  :conflict(:ann, :schools, :schools),
-  :handover(:ann, :accented),
-  :handover(:ann, :joanna),
-  :handover(:ann, :joanna),
-  :handover(:joanna, :ann),
-  :next(:ann),
-  :edited(:budget_cuts),
-  :release(:storm, false),
-  :release(:storm, true),
-  :deadline(:budget, 25),
-  :tag(:budget_cuts, :steel, :schools),
-  :embargo(:budget, :dated(22, false), true),
-  :embargo(:budget, :dated(22, true), false),
-  :embargo(:budget, :undated(23), false),
-  :embargo(:budget, :undated(23), true),
-  :release(:budget, true),
-  :set_clock(23),
-  :restart(:power_cut),
-  :clear(false),
-  :spike(:budget_cuts, false),
-  :join(:accented),
-  :conflict(:accented, :cocoa, :cocoa),
-  :assign(:budget_cuts, :joanna),
-  :tag(:budget_cuts, :cocoa, :cocoa),
-  :leave(:joanna),
-  :link(:steel, :under, :schools, :steel),
-  :link(:steel, :under, :cocoa, :cocoa),
-  :link(:schools, :same, :steel, :steel),
-  :unlink(:steel, :schools, false),
-  :unlink(:steel, :schools, true),
-  :unlink(:schools, :cocoa, true),
-]
-
-test "a full night is all there after a restart, however the run ended" with scenarios {
-  expect_night(full_night + [:restart(each(Ending.all)), :release(:budget, true), :clear(true)])
-}
-
-test "a night that takes minutes to type still agrees with the model" with scenarios {
-  expect_night(List.filled(600, Step.clear(false)) + full_night)
-}
-
-type Opening = Size where it <= full_night.size
-
-// Random steps seldom get a story to its release, so some of the full night is taken first.
-test "a typed night agrees with a plain model" (opening: Opening, steps: List<Step>)
-    with scenarios {
-  set_time_limit(120s)
-  expect_night(full_night[..opening] + steps + [:restart(:power_cut)])
 }
