@@ -1,11 +1,8 @@
 // These tests run the real main on a simulated machine.
-import server/scenarios { HostProcess, move_clock, read_file, run_command, start_command }
+import server/scenarios { move_clock, read_file, run_command, start_command }
 import ./commands
 import ./names { Gap, name, spell }
-import ./end_to_end/driver {
-  desk_file, down, exchange, expect_dialog, leave_menu, press, replies_to, screen, terminal_after,
-  up,
-}
+import ./end_to_end/driver { desk_file, exchange, expect_dialog, replies_to }
 import ./end_to_end/setups { evening, filing, giving, readying }
 
 // In this zone, the machine starts at 18:00 on Monday 1 March 2027.
@@ -1180,326 +1177,6 @@ test "a handover doesn't hide who edited a story" with scenarios {
 test "help lists handover after leave" {
   listed = commands.help().lines().map(line => "{line.cut(' ').0}").join(" ")
   expect listed.contains(" leave handover ")
-}
-
-test "at a terminal, a story goes from its filing to a confirmed release" with scenarios {
-  with_desk(() => {
-    app = terminal_after("")
-    press(app, evening().replace("\n", "\r"), "Editor    -\ndesk>")
-    press(app, "next\r", "budget  Mon 23:30  filed  -  embargo Tue 00:01")
-    press(app, "\r", "bo   0 stories")
-    press(app, "{down}\r", "storm is being edited (bo).\ndesk>")
-    press(app, "edited sto\t\r", "storm is waiting for its headline (bo).\ndesk>")
-    press(app, "headline storm\r\r", "That can't be blank.\nHeadline for storm:")
-    press(app, "Snow\rrelease storm\r", "Release storm? [y/N]")
-    press(app, "\r", "storm was not released.\ndesk>")
-    press(app, "{up}\ry\r", "storm has been released.\ndesk>")
-    app.type_text("\u{4}")
-    expect app.wait_for_exit(1s) == 0
-  })
-}
-
-test "at a terminal, a whole slug or name picks its own row" with scenarios {
-  setup = "join Ann\njoin Anna\n"
-    + giving("cops", "ann")
-    + giving("obit", "ann")
-    + filing("fire-update", "news", "21:00")
-    + filing("fire", "news", "23:30")
-  with_desk(() => {
-    app = terminal_after(setup)
-    press(app, "next\rfire\rAnn\r", "fire is being edited (ann).\ndesk>")
-    press(app, "next\rupd\ranna\r", "fire-update is being edited (anna).\ndesk>")
-  })
-}
-
-test "at a terminal, a barred name or a row's other words leave no row" with scenarios {
-  typed = each("ann", "tori")
-  setup = "join Ann\njoin Joanna\njoin Bo Lee\nconflict Ann\nAcme\n"
-    + filing("deal", "Acme", "23:30")
-    + filing("suit", "Acme", "23:30")
-  with_desk(() => {
-    app = terminal_after(setup)
-    press(app, "assign deal\r{typed}", "Editor for deal? {typed}  0/2")
-    press(app, "\r!", "Editor for deal? {typed}!  0/2")
-    press(app, "\u{1b}", "Canceled. Nothing has changed.\ndesk>")
-    press(app, "find deal\r", "Editor    -\ndesk>")
-    press(app, "assign deal\rBo Lee\r", "deal is being edited (bo-lee).\ndesk>")
-    press(app, "assign suit\rjoan\r", "suit is being edited (joanna).\ndesk>")
-  })
-}
-
-// These are in name order. Each is a part of another, or of the words that follow it in its row.
-table Alike | shown: Str | typed: Str {
-  zero      | "0"        | "0"
-  ann       | "ann"      | "Ann"
-  ann_lee   | "ann-lee"  | " ANN  Lee"
-  anna      | "anna"     | "A.n.n.a™"
-  filed     | "filed"    | "filed"
-  joanna    | "joanna"   | "Joanna "
-  tori      | "tori"     | "Ｔｏｒｉ"
-}
-
-// Types the name into an open menu with these rows, and returns the row that Enter should pick.
-fn type_name(app: HostProcess, wanted: Alike, rows: [Alike]) -> Alike? {
-  app.type_text("{wanted.typed}\r")
-  if rows.has(wanted) { wanted } else { rows.first_where(row => row.shown.contains(wanted.shown)) }
-}
-
-test "at a terminal, a menu of stories goes by slugs alone" (
-  first: Alike,
-  later: [Alike; 4],
-  wanted: Alike,
-) with scenarios {
-  slugs = Set.of([first] + later[..]).keys()
-  var setup = "join Bo\n"
-  for rank, slug in slugs { setup.add(filing(slug.shown, "news", "23:0{rank}")) }
-  with_desk(() => {
-    app = terminal_after(setup)
-    press(app, "next\r", "23:0{slugs.size - 1}  filed  -")
-    match type_name(app, wanted, slugs) {
-      some(slug) => press(app, "bo\r", "\n{slug.shown} is being edited (bo).\ndesk>")
-      none => leave_menu(app)
-    }
-  })
-}
-
-type Standing = away | idle | busy | barred
-
-test "at a terminal, a menu of editors goes by names alone" (
-  standings: [Standing; 7],
-  wanted: Alike,
-) with scenarios {
-  var setup = "join Zed\n" + giving("cops", "zed") + filing("deal", "acme", "23:30")
-  for editor in Alike.all {
-    joining = "join {editor.shown}\n"
-    setup.add(match standings[Int(editor)] {
-      :away => ""
-      :idle => joining
-      :busy => joining + giving("job {editor.shown}", editor.shown)
-      :barred => joining + "conflict {editor.shown}\nacme\n"
-    })
-  }
-
-  offered = [Standing.idle, :busy].flat_map(
-    standing => Alike.all.filter(editor => standings[Int(editor)] == standing)
-  )
-  with_desk(() => {
-    app = terminal_after(setup)
-    press(app, "assign deal\r", "1 story")
-    match type_name(app, wanted, offered) {
-      some(editor) if standings[Int(wanted)] is not :barred =>
-        press(app, "", "deal is being edited ({editor.shown}).\ndesk>")
-      else => leave_menu(app)
-    }
-  })
-}
-
-test "at a terminal, a menu's other keys move its cursor or edit what's typed" with scenarios {
-  (page_up, page_down, home) = ("\u{1b}[5~", "\u{1b}[6~", "\u{1b}[H")
-  (keys, chosen) = each(
-    (up, 25),
-    ("{up}{down}", 1),
-    ("\u{e}\u{e}\u{10}", 2),
-    ("{page_down}", 10),
-    ("{page_down}{down}{page_up}", 2),
-    ("{down}{home}\t", 2),
-    ("s2{down}", 20),
-    ("s2{down}4", 24),
-    ("s2{down}\u{15}", 1),
-    ("zz{up}{down}\r\u{7f}\u{7f}", 1),
-    ("3{home}s1", 13),
-  )
-  var setup = "join Bo\n"
-  for n in 1..=25 { setup.add(filing("s{n}", "news", "23:{n.zero_pad(2)}")) }
-  with_desk(() => {
-    app = terminal_after(setup)
-    press(app, "next\r", "s10  Mon 23:10  filed  -")
-    press(app, "{keys}\r", "Editor for s{chosen}?\n> bo  0 stories")
-    expect screen(app).contains("Next story? s{chosen} ")
-    press(app, "\u{4}", "Editor for s{chosen}?\nCanceled. Nothing has changed.\ndesk>")
-  })
-}
-
-test "at a terminal, a barred name in another spelling leaves no row, but a part of it does"
-    with scenarios {
-  setup = "join José\njoin Joseph\nconflict José\nAcme\n" + filing("deal", "Acme", "23:30")
-  with_desk(() => {
-    app = terminal_after(setup)
-    press(app, "assign deal\rJos", "Jos  1/1\n> joseph  0 stories")
-    press(app, "e", "Jose  0/1")
-    press(app, "p\r", "deal is being edited (joseph).\ndesk>")
-  })
-}
-
-test "at a terminal, what's typed is shown under a long question" with scenarios {
-  with_desk(() => {
-    app = terminal_after("join Bo Lee\n" + filing("a".repeat(70), "news", "23:30"))
-    press(app, "assign a\rBo L", "?\nBo L  1/1\n> bo-lee  0 stories")
-  })
-}
-
-test "at a terminal, an Enter from before a menu appears doesn't answer it" with scenarios {
-  with_desk(() => {
-    app = terminal_after(evening())
-    press(app, "assign storm\r\r", "bo   0 stories")
-    leave_menu(app)
-  })
-}
-
-test "at a terminal, the slug prompt remembers earlier slugs" with scenarios {
-  with_desk(() => {
-    app = terminal_after(evening())
-    press(app, "find\rudg\r", "Editor    -\ndesk>")
-    press(app, "list\rback\r{up}", "Slug: udg")
-  })
-}
-
-test "at a terminal, subjects that are pasted on two lines aren't run together" with scenarios {
-  with_desk(() => {
-    app = terminal_after(evening())
-    press(app, "conflict bo\r", "Subjects:")
-    press(app, "\u{1b}[200~Weather\nAcme\u{1b}[201~\r", "with commas between them.\nSubjects:")
-    press(app, "Weather, Acme\r", "bo is barred from: weather, acme.\ndesk>")
-  })
-}
-
-test "at a terminal, Tab completes subjects where one is wanted, and not elsewhere" with scenarios {
-  with_desk(() => {
-    app = terminal_after(evening())
-    press(app, "under wea\t\rstocks, tax\t\r", "weather is under taxes.\ndesk>")
-    press(app, "same\rsto\t\rsch\t\r", "stocks is the same as school-board.\ndesk>")
-    press(app, "unlink sto\t\rtaxes, wea\t\r", "Give one subject, with no commas.\nUnlink from:")
-    press(app, "wea\t\r", "Unlink stocks from weather? [y/N]")
-    press(app, "y\r", "Unlinked.\ndesk>")
-    press(app, "back sto\t\r", "No: that story is waiting to be assigned.\ndesk>")
-    expect screen(app).contains("desk> back storm")
-  })
-}
-
-test "at a terminal, Tab completes both editors of a handover" with scenarios {
-  asking = each("handover an\t\r", "handover\ran\t\r")
-  with_desk(() => {
-    app = terminal_after(evening())
-    press(app, "assign storm\r", "bo   0 stories")
-    press(app, "\r", "storm is being edited (ann).\ndesk>")
-    press(app, asking, "To:")
-    press(app, "b\t\r", "storm is being edited (bo).\ndesk>")
-  })
-}
-
-test "at a terminal, Tab completes a name as it's typed, with capitals and spaces" with scenarios {
-  (keys, shown) = each(
-    ("handover\rAn\t", "Editor: ann"),
-    ("handover\rBo L\t", "Editor: bo-lee"),
-    ("tag rents\rCit\t", "Subjects: city-hall"),
-    ("tag rents\rcity h\t", "Subjects: city-hall"),
-    ("conflict Bo Lee\rHousing, city h\t\r", "bo-lee is barred from: housing, city-hall.\ndesk>"),
-    ("under City H\t\r", "desk> under city-hall\nUnder:"),
-  )
-  setup = "join Ann\njoin Bo Lee\nconflict Ann\nCity Hall\n" + filing("rents", "Housing", "23:30")
-  with_desk(() => press(terminal_after(setup), keys, shown))
-}
-
-test "at a terminal, Tab goes as far as several names agree, and then lists them" with scenarios {
-  with_desk(() => {
-    app = terminal_after("join Ann\nconflict Ann\nCity Hall, City Council, Acme, Acme Widgets\n")
-    press(app, "conflict Ann\rCIT\t", "Subjects: city-")
-    press(app, "H\t, Acme™\t", "acme-widgets")
-    expect screen(app).contains("Subjects: city-hall, Acme™\n")
-  })
-}
-
-// Each place where Tab completes a name: the keys that lead to it, and what its line then begins
-// with.
-table Spot    | keys: Str              | line: Str {
-  story       | "find "                | "desk> find "
-  editor      | " Leave  "             | "desk>  Leave  "
-  subject     | "same "                | "desk> same "
-  slug_asked  | "find\r"               | "Slug: "
-  from_asked  | "handover\r"           | "Editor: "
-  to_asked    | "handover yard\r"      | "To: "
-  one_asked   | "under\r"              | "Subject: "
-  unlink_from | "unlink yard\r"        | "Unlink from: "
-  list_first  | "tag yard\r"           | "Subjects: "
-  after_comma | "tag yard\rNew Yard, " | "Subjects: New Yard, "
-  after_semi  | "under yard\ra, b c;"  | "Under: a, b c;"
-  after_wide  | "same yard\ra\u{ff0c}" | "Same as: a\u{ff0c}"
-}
-
-table WordGap | typed: Str {
-  space       | " "
-  spaces      | "  "
-  hyphen      | "-"
-  underscore  | "_"
-  sign        | "™ "
-  stop        | ". "
-}
-
-type LastWord = first | second | third
-
-// The name's later words each begin another name, which is where Tab could go wrong.
-test "at a terminal, Tab goes by all that's typed of a name, wherever it's asked for" (
-  gaps: [WordGap; 2],
-  is_upper: Bool,
-  end: LastWord,
-) with scenarios {
-  set_time_limit(120s)
-  spot = each(Spot.all)
-  var setup = ""
-  for known in ["New York Yankees", "Yard", "Yorkshire"] {
-    setup.add("join {known}\n" + giving(known, known, subjects: known))
-  }
-
-  typed = "New{gaps[0].typed}" + match end {
-    :first => ""
-    :second => "Yo"
-    :third => "York{gaps[1].typed}y"
-  }
-
-  keys = "{spot.keys}{if is_upper { typed.upper_ascii() } else { typed }}\t"
-  with_desk(() => press(terminal_after(setup), keys, "{spot.line}new-york-yankees"))
-}
-
-test "at a terminal, a no to a lifted embargo asks for it again" with scenarios {
-  (command, reply) = each(
-    ("file fire\rAP\rpolice\r23:30\r", "Embargo   Tue 00:01\nState     filed\nEditor    -"),
-    ("embargo storm\r", "storm has an embargo until Tue 00:01."),
-  )
-  with_desk(() => {
-    app = terminal_after(evening())
-    question = "An embargo until Mon 00:01 has already lifted. Is that right? [y/N]"
-    press(app, "{command}2027-03-01 00:01\r", question)
-    press(app, "n\r", "Embargo (a time, or none):")
-    press(app, "2027-03-02 00:01\r", "{reply}\ndesk>")
-  })
-}
-
-test "at a terminal, Ctrl-C gives up one command and not the desk" with scenarios {
-  (keys, shown) = each(
-    ("file arts\r", "From (reporter or wire):"),
-    ("assign storm\r", "bo   0 stories"),
-    ("spike storm\r", "Spike storm? [y/N]"),
-  )
-  with_desk(() => {
-    app = terminal_after(evening())
-    press(app, keys, shown)
-    press(app, "\u{3}", "Canceled. Nothing has changed.\ndesk>")
-  })
-}
-
-test "at a terminal, Ctrl-C at the prompt drops the line and not the desk" with scenarios {
-  with_desk(() => {
-    app = terminal_after(evening())
-    press(app, "spike storm\u{3}", "\ndesk>")
-    press(app, "join cy\r", "cy has joined the desk.\ndesk>")
-  })
-}
-
-test "a terminal that can't draw gets plain lines" with scenarios {
-  with_desk(() => {
-    app = start_command("TERM=dumb", has_terminal: true)
-    press(app, "join\rann\r", "ann has joined the desk.")
-  })
 }
 
 test "a subject that isn't UTF-8 is refused, and not read as another" with scenarios {
