@@ -2,10 +2,13 @@
 // for each subject. The helpers that they share are in driver.tests and setups.tests there.
 import server/scenarios { move_clock }
 
-// In this zone, the machine starts at 18:00 on Monday 1 March 2027.
-pub fn with_desk(scene: fn()) {
-  scenarios.run(main, autostart: false, settings: ["TZ=JST-9"], scene)
+// The machine starts at 09:00 UTC on Monday 1 March 2027.
+pub fn with_desk_in(time_zone: Str, scene: fn()) {
+  scenarios.run(main, autostart: false, settings: ["TZ={time_zone}"], scene)
 }
+
+// Starts at 18:00 on that Monday.
+pub fn with_desk(scene: fn()) { with_desk_in("JST-9", scene) }
 
 // Starts at 23:00 on Thursday 7 January 2027.
 pub fn with_late_desk(scene: fn()) {

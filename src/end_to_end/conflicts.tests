@@ -2,7 +2,7 @@
 import server/scenarios { run_command, start_command }
 import ../main { with_desk, with_late_desk }
 import ./driver { exchange, expect_dialog }
-import ./setups { evening, filing }
+import ./setups { evening, filing, giving }
 
 test "the slot picks by deadline, and can't pick an editor who has a conflict" with scenarios {
   transcript = """
@@ -112,6 +112,34 @@ test "a caution outlasts leaving and a restart, and doesn't stop a release" with
   })
 }
 
+test "an editor who has left has to join again to declare a conflict" with scenarios {
+  transcript = """
+    > conflict Ann
+    No editor on the desk matches ann.
+    > join Ann
+    ann has joined the desk.
+    > conflict Ann
+    Subjects:
+    > Acme
+    ann is barred from: acme.
+    > leave Ann
+    ann has left the desk.
+    > find deal
+    Slug      deal
+    From      AP
+    Subjects  acme
+    Deadline  Mon 23:30
+    Embargo   none
+    State     headline
+    Editor    bo
+    Caution   Edited by ann, who has a conflict with acme.
+    """
+  setup = "join Ann\njoin Bo\n"
+    + giving("deal", "ann", subjects: "Acme")
+    + "edited deal\nhandover Ann\nBo\nleave Ann\n"
+  with_desk(() => expect_dialog(transcript, after: setup))
+}
+
 test "a conflict holds though the subject or the editor is punctuated differently" with scenarios {
   transcript = """
     > assign bank
@@ -209,6 +237,27 @@ test "a conflict is declared without its sign, and a sign alone isn't a subject"
     """
   setup = "join Ann\n" + filing("deal", each("Acme", "Ａｃｍｅ"), "23:30")
   with_desk(() => expect_dialog(transcript, after: setup))
+}
+
+test "a circled R counts as a letter, so its subject has to be linked" with scenarios {
+  transcript = """
+    > assign deal
+    1.  ann  0 stories
+    Editor for deal?
+    > ann
+    deal is being edited (ann).
+    > same acmer
+    Same as:
+    > Acme
+    acmer is the same as acme.
+    ann has a conflict with acme, which covers acmer.
+    deal needs another editor.
+    """
+  with_desk(() => {
+    setup = "join Ann\nconflict Ann\nAcme\n" + filing("deal", "Acme\u{24c7}", "23:30")
+    expect run_command("", input: setup).stdout.contains("Subjects  acmer\n")
+    expect_dialog(transcript)
+  })
 }
 
 test "a near miss gets a warning, and the editor can still be chosen" with scenarios {

@@ -1,6 +1,6 @@
 // Giving a story an embargo, moving it, and waiting for it to lift.
 import server/scenarios { move_clock, run_command, start_command }
-import ../main { with_desk, with_late_desk }
+import ../main { with_desk, with_desk_in, with_late_desk }
 import ./driver { exchange, expect_dialog }
 import ./setups { evening, filing, readying }
 
@@ -146,5 +146,27 @@ test "an embargo is questioned if it lifted while the slot was typing it" with s
     move_clock(5m)
     question = "An embargo until Thu 23:05 has already lifted. Is that right? [y/N]"
     exchange(app, "2027-01-07 23:05\n", question)
+  })
+}
+
+test "a time that the clocks jumped over is tomorrow's embargo, but today's deadline"
+    with scenarios {
+  transcript = """
+    > find fire
+    Slug      fire
+    From      AP
+    Subjects  news
+    Deadline  Sun 01:30
+    Embargo   Mon 02:30
+    State     filed
+    Editor    -
+    > list
+    SLUG  DUE        STATE  EDITOR  WATCH
+    fire  Sun 01:30  filed  -       late, embargo Mon 02:30
+    """
+  with_desk_in("EST5EDT,M3.2.0,M11.1.0", () => {
+    // It's then 03:10 on Sunday 14 March in New York, ten minutes after the jump from 02:00.
+    move_clock(24h * 13 - 110m)
+    expect_dialog(transcript, after: filing("fire", "news", "02:30", embargo: "02:30"))
   })
 }

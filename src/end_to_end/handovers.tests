@@ -197,6 +197,22 @@ test "a handover warns of a near miss, but not for a story that stays" with scen
   with_desk(() => expect_dialog(transcript, after: setup))
 }
 
+test "a near miss names the new editor, and a bar names who declared the conflict" with scenarios {
+  setup = "join Ann\njoin Jose\njoin José\nconflict José\nAlphabet\nunder Google\nAlphabet\n"
+    + giving("cloud", "ann", subjects: "Google Cloud")
+    + giving("ads", "ann", subjects: "Google")
+  transcript = """
+    > handover Ann
+    To:
+    > Jose
+    cloud is being edited (jose).
+    jose may have a conflict with google-cloud, having declared alphabet.
+    josé has a conflict with alphabet, which covers google.
+    ads stays with ann.
+    """
+  with_desk(() => expect_dialog(transcript, after: setup))
+}
+
 // Most of these are near one another, and two are spellings of one subject.
 table Nearby | typed: Str {
   board      | "Board"

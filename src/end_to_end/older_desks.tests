@@ -61,6 +61,29 @@ test "an older file opens, without an editor whom a private-use character let pa
   })
 }
 
+test "a missed accent is told before a private-use character, and each only once" with scenarios {
+  with_desk(() => {
+    write_older_desk("ann", conflicts: [("ann", "nestlé"), ("ann", "apple")], stories: [
+      ("phone", "\u{f8ff}apple"),
+      ("cocoa", "nestle"),
+    ])
+    expect run_command("", input: "quit\n") == CommandResult {
+      stderr: """
+        copydesk: ann has a conflict with nestlé. cocoa needs another editor.
+        copydesk: ann has a conflict with apple. phone needs another editor.
+
+        """,
+    }
+
+    expect_dialog("""
+      > list
+      SLUG   DUE               STATE    EDITOR  WATCH
+      cocoa  2099-01-08 23:30  editing  -
+      phone  2099-01-08 23:30  editing  -
+      """)
+  })
+}
+
 test "an older file opens, though its names only differed by private-use characters"
     with scenarios {
   // Each Q stands for the Apple logo.

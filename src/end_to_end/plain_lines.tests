@@ -41,6 +41,28 @@ test "a plain menu takes a name as it was first typed" with scenarios {
   with_desk(() => expect_dialog(transcript, after: setup))
 }
 
+test "a plain menu takes a number as its row, though another row has that slug" with scenarios {
+  transcript = """
+    > next
+    1.  2  2099-01-08 21:00  filed  -
+    2.  1  2099-01-08 23:30  filed  -
+    Next story?
+    > 1
+    1.  ann  0 stories
+    Editor for 2?
+    > ann
+    2 is being edited (ann).
+    > assign 1
+    1.  ann  1 story
+    Editor for 1?
+    > ann
+    1 is being edited (ann).
+    """
+  setup =
+    "join Ann\n" + filing("2", "news", "2099-01-08 21:00") + filing("1", "news", "2099-01-08 23:30")
+  with_desk(() => expect_dialog(transcript, after: setup))
+}
+
 test "a name is taken as it was first typed, wherever it's asked for" (gaps: [List<Gap>; 2])
     with scenarios {
   (slug, editor) = (spell("Budget", gaps[0]), spell("AnnLee", gaps[1]))

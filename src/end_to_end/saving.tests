@@ -1,11 +1,20 @@
 // What the next run finds, and what happens when the file is changed or can't be written.
+import io
 import server/scenarios {
-  CommandResult, HostProcess, check_all_or_nothing, read_file, remove_file, run_command,
+  CommandResult, HostProcess, check_all_or_nothing, main_host, read_file, remove_file, run_command,
   set_disk_fault, start_command, write_file,
 }
 import ../main { with_desk }
 import ./driver { desk_file, exchange, expect_dialog, replies_to, saved_desk, type_or_end }
 import ./setups { evening, giving, readying }
+
+// The line gets no reply, and the file is left as it is.
+fn expect_stop(app: HostProcess, line: Str?) {
+  (shown, file) = (app.stdout(), read_file(desk_file))
+  type_or_end(app, line)
+  expect app.wait_for_exit(1s) == 1
+  expect app.stdout() == shown and read_file(desk_file) == file
+}
 
 test "the next run has the same stories, embargoes and conflicts" with scenarios {
   with_desk(() => {
@@ -117,15 +126,19 @@ test "a removed file that can't be written again stops the desk" with scenarios 
   })
 }
 
-type Happening = change | repeat | mistake | blank | remove | put_back(version: u8)
-
-// The line gets no reply, and the file is left as it is.
-fn expect_stop(app: HostProcess, line: Str?) {
-  (shown, file) = (app.stdout(), read_file(desk_file))
-  type_or_end(app, line)
-  expect app.wait_for_exit(1s) == 1
-  expect app.stdout() == shown and read_file(desk_file) == file
+test "a removed folder stops the desk, and isn't made again" with scenarios {
+  (line, unsaved) = each(("join Bo", "that change"), ("list", "the desk"), ("quit", "the desk"))
+  with_desk(() => {
+    app = start_command("")
+    exchange(app, "join Ann\n", "ann has joined the desk.")
+    main_host().run_function(() => io.remove_tree("data"))
+    expect_stop(app, line)
+    expect app.stderr().starts_with("copydesk: {unsaved} may not have been saved: ")
+    expect not main_host().run_function(() => io.exists("data"))
+  })
 }
+
+type Happening = change | repeat | mistake | blank | remove | put_back(version: u8)
 
 test "whatever happens to its file, a run goes on only if the file has its desk" (
   happenings: List<Happening>,

@@ -33,6 +33,16 @@ test "at a terminal, a barred name or a row's other words leave no row" with sce
   })
 }
 
+test "at a terminal, a sign alone leaves no row, and a space leaves them all" with scenarios {
+  with_desk(() => {
+    app = terminal_after("join Ann\njoin Bo\n" + filing("fire", "news", "23:30"))
+    press(app, "assign fire\r?", "Editor for fire? ?  0/2")
+    press(app, "\r", "Editor for fire? ?  0/2")
+    press(app, "\u{7f} ", "2/2\n> ann  0 stories\n  bo   0 stories")
+    press(app, "\r", "fire is being edited (ann).\ndesk>")
+  })
+}
+
 // These are in name order. Each is a part of another, or of the words that follow it in its row.
 table Alike | shown: Str | typed: Str {
   zero      | "0"        | "0"
