@@ -294,23 +294,24 @@ pub fn Desk.declare(edit self, conflict: Conflict) -> List<Id<Story>> {
 
   freed = free_stories(edit @assignments, @editors, @stories, conflict, @links)
   @conflicts.push_unique(conflict)
-  freed.map(((id, _)) => id)
+  freed.keys()
 }
 
 // Takes editors off the stories that the links bar them from, and returns those, each with the
 // first conflict declared that reaches it.
-pub fn Desk.link(edit self, given: [Link]) -> List<(Id<Story>, Bar)> {
+pub fn Desk.link(edit self, given: [Link]) -> Map<Id<Story>, Bar> {
   claim every link in given { @links.has(link.subject, link.relation, link.other) }
   claim every link in @links.all { given.has(link) or (old @links).all.has(link) }
   claim identical(@stories, old @stories)
   claim only_frees_barred(old self, self)
 
   for link in given { @links.add(link) }
-  var freed = List<(Id<Story>, Bar)>()
+  var freed = Map<Id<Story>, Bar>()
   for conflict in @conflicts {
     invariant @assignments.joins(@editors, @stories)
 
-    freed.append(free_stories(edit @assignments, @editors, @stories, conflict, @links))
+    barred = free_stories(edit @assignments, @editors, @stories, conflict, @links)
+    for id, bar in barred { freed[id] = bar }
   }
 
   freed
@@ -332,7 +333,7 @@ fn free_stories(
   stories: IdMap<Story>,
   conflict: Conflict,
   links: Links,
-) -> List<(Id<Story>, Bar)> {
+) -> Map<Id<Story>, Bar> {
   proved require assignments.joins(editors, stories)
 
   claim assignments.joins(editors, stories)
@@ -344,7 +345,7 @@ fn free_stories(
 
   reach = links.reach(conflict.subject)
   ids = stories.ids()
-  var freed = List<(Id<Story>, Bar)>()
+  var freed = Map<Id<Story>, Bar>()
   for done, id in ids {
     invariant assignments.joins(editors, stories)
     invariant every other: Id<Story> {
@@ -358,7 +359,7 @@ fn free_stories(
     if not conflict.editor.is_like(editors.at(editor).name) { continue }
     bar = conflict.bar_from(stories.at(id), reach) else continue
     _ = assignments.remove_member(id)
-    freed.push((id, bar))
+    freed[id] = bar
   }
 
   freed

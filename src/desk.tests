@@ -250,7 +250,8 @@ test "new links free just the barred stories, each for the first conflict declar
   trade = desk.add_story(story_about("trade", ["industry"]))
   for id in [anvils, trade] { desk.assign(id, ann) }
   freed = desk.link([under("coyote", "acme"), under("coyote", "zenith"), under("acme", "industry")])
-  expect freed == [(anvils, Bar { conflict: conflict("ann", "zenith"), covered: name("coyote") })]
+  bar = Bar { conflict: conflict("ann", "zenith"), covered: name("coyote") }
+  expect freed == Map.of_pairs([(anvils, bar)])
   expect desk.stories_of(ann) == [trade]
 }
 

@@ -125,6 +125,7 @@ fn parse_yes_or_no(typed: Str) -> Bool? {
 }
 
 // Prints each line with its control characters replaced, since notes and headlines get pasted in.
+// An empty text has no lines, so the empty reply to a blank line or to `quit` prints nothing.
 pub fn say(text: Str) {
   for line in text.lines() { Console.print(printf.replace_control_chars(line)) }
 }

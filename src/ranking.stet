@@ -1,4 +1,4 @@
-// The lists that the slot picks from, each with the likeliest choice first.
+// The orders that stories and editors are shown in. A menu has the likeliest choice first.
 import idmap { Id }
 import ./desk { Desk, Editor, is_impartial }
 import ./names { Name }
@@ -7,6 +7,10 @@ import ./stories { Story }
 // Returns every story, earliest deadline first. Stories with the same deadline are in slug order.
 pub fn by_deadline(desk: Desk) -> List<Id<Story>> {
   desk.stories.ids().sorted_by(id => (desk.stories.at(id).deadline, desk.stories.at(id).slug))
+}
+
+pub fn by_slug(desk: Desk, ids: [Id<Story>]) -> List<Id<Story>> {
+  ids.sorted_by(id => desk.stories.at(id).slug)
 }
 
 // Returns the stories that need an editor. An embargo holds the release, and not the editing.

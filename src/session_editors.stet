@@ -12,7 +12,7 @@ fn Session.join(edit self, operand: Str) -> Text {
 fn Session.leave(edit self, editor: Id<Editor>) -> Text {
   name = @desk.editors.at(editor).name
   freed = @desk.remove_editor(editor)
-  "{name} has left the desk.{views.freed_lines(@desk, freed)}"
+  (["{name} has left the desk."] + views.freed(@desk, freed)).join("\n")
 }
 
 fn Session.hand_over(edit self, from: Id<Editor>) -> Text {
@@ -37,7 +37,7 @@ fn Session.hand_over(edit self, from: Id<Editor>) -> Text {
   if to == from { return "{name} already has those stories." }
   handover = @desk.hand_over(from, to)
   near_misses = subject_views.near_misses_among(@desk, to, handover.given)
-  views.handed_over(@desk, name, handover, near_misses)
+  views.handed_over(@desk, name, handover, near_misses).join("\n")
 }
 
 fn Session.declare_conflicts(edit self, editor: Id<Editor>) -> Text {
@@ -51,7 +51,8 @@ fn Session.declare_conflicts(edit self, editor: Id<Editor>) -> Text {
   name = @desk.editors.at(editor).name
   subjects = @ask_subjects()
   freed = subjects.flat_map(subject => @desk.declare(Conflict { editor: name, subject }))
-  "{name} is barred from: {names.join(@desk.conflicts_of(name))}.{views.freed_lines(@desk, freed)}"
+  declared = "{name} is barred from: {names.join(@desk.conflicts_of(name))}."
+  ([declared] + views.freed(@desk, freed)).join("\n")
 }
 
 // Only a whole name will do, since a part of one may be the whole name of someone who's away.

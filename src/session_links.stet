@@ -21,7 +21,7 @@ fn Session.link(edit self, relation: Relation, subject: Name) -> Text {
 
   given = others.map(other => Link { subject, relation, other })
   freed = @desk.link(given)
-  views.linked(@desk, given, freed)
+  views.linked(@desk, given, freed).join("\n")
 }
 
 fn Session.unlink(edit self, subject: Name) -> Text {
@@ -30,7 +30,8 @@ fn Session.unlink(edit self, subject: Name) -> Text {
     return "{subject} and {other} have no direct link."
   }
 
-  dialog.say(subject_views.lost_reach(@desk, @desk.links.without(subject, other)))
+  kept = @desk.links.without(subject, other)
+  for line in subject_views.lost_reach(@desk, kept) { dialog.say(line) }
   if not @dialog.confirm("Unlink {subject} from {other}?") { return "The link stands." }
   @desk.unlink(subject, other)
   "Unlinked."

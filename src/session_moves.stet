@@ -23,7 +23,7 @@ fn Session.assign(edit self, id: Id<Story>) -> Text {
     fail Mistake { message: "No editor on the desk can take {slug}." }
   }
 
-  dialog.say(subject_views.near_misses(@desk, id, editors))
+  for line in subject_views.near_misses(@desk, id, editors) { dialog.say(line) }
   editor = @pick_editor("Editor for {slug}?", editors, barred)
   @desk.assign(id, editor)
   views.position(@desk, id)

@@ -86,12 +86,10 @@ fn Session.add_subjects(edit self, id: Id<Story>) -> Text {
 
   slug = @begin_change(id)
   subjects = @ask_subjects()
-  lost_editor = match @desk.add_subjects(id, subjects) {
-    some(bar) => views.taken_off(@desk, id, bar)
-    none => ""
-  }
-
-  "{slug} is about: {names.join(@desk.stories.at(id).subjects)}.{lost_editor}"
+  barred = @desk.add_subjects(id, subjects)
+  tagged = "{slug} is about: {names.join(@desk.stories.at(id).subjects)}."
+  bar = barred else return tagged
+  ([tagged] + views.taken_off(@desk, id, bar)).join("\n")
 }
 
 fn Session.spike(edit self, id: Id<Story>) -> Text {

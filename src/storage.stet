@@ -134,7 +134,7 @@ fn decode(contents: [u8]) -> Desk {
     // Earlier versions missed a conflict that was punctuated or accented differently. That isn't
     // damage, so it's treated as any other conflict that turns up late.
     if not has_exact_conflict and desk.conflict_between(editor, id) is some(bar) {
-      upgrade.tell_taken_off(entry.story.slug, bar)
+      upgrade.tell_taken_off(desk, id, bar)
       continue
     }
 
@@ -142,6 +142,6 @@ fn decode(contents: [u8]) -> Desk {
   }
 
   // The links come last, so that each conflict's reach is found once and not for every story.
-  if desk.link(saved.links).first() is some((_, bar)) { fail Refusal.barred(bar) }
+  if desk.link(saved.links).values().first() is some(bar) { fail Refusal.barred(bar) }
   upgrade.respell(desk)
 }

@@ -1,4 +1,4 @@
-// The text that shows how far conflicts reach.
+// The text that shows how far conflicts reach, in the same shapes as views.stet.
 import idmap { Id }
 import unicode
 import ./desk { Desk, Editor }
@@ -59,7 +59,7 @@ fn Row.cells(self, subject: Name) -> List<Text> {
 }
 
 // Has a line for each conflict that would reach less, if these were the only links.
-pub fn lost_reach(desk: Desk, kept: Links) -> Text {
+pub fn lost_reach(desk: Desk, kept: Links) -> List<Text> {
   shown = first_spellings(desk)
   lines = desk.conflicts.filter_map(conflict => {
     lost = desk.links.reach(conflict.subject).difference(kept.reach(conflict.subject))
@@ -70,14 +70,14 @@ pub fn lost_reach(desk: Desk, kept: Links) -> Text {
   })
 
   // A conflict may have been declared in two spellings.
-  Set.of(lines).keys().join("\n")
+  Set.of(lines).keys()
 }
 
 // Has a line for each of these editors whose conflict reaches a subject near one of the story's.
-pub fn near_misses(desk: Desk, id: Id<Story>, editors: [Id<Editor>]) -> Text {
+pub fn near_misses(desk: Desk, id: Id<Story>, editors: [Id<Editor>]) -> List<Text> {
   neighbors = neighbors_of(desk.stories.at(id), desk.subjects())
   offered = editors.map(editor => desk.editors.at(editor).name).sorted()
-  offered.filter_map(editor => near_miss(editor, reaches_of(desk, editor), neighbors)).join("\n")
+  offered.filter_map(editor => near_miss(editor, reaches_of(desk, editor), neighbors))
 }
 
 // Finds the line that `near_misses` would have for this editor, for each of these stories that has

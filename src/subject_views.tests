@@ -10,10 +10,10 @@ test "the lost reach is listed as conflicts were declared, with each subject's f
 
   _ = desk.add_story(story_about("pets", ["Dog Chow"]))
   _ = desk.link([under("nestlé", "food"), under("purina", "nestle"), same("purina", "dogchow")])
-  expect lost_reach(desk, desk.links.without(name("purina"), name("nestle"))) == """
-    cy's conflict with nes-tlé would no longer reach: dog-chow, purina.
-    al's conflict with food would no longer reach: dog-chow, purina.
-    """
+  expect lost_reach(desk, desk.links.without(name("purina"), name("nestle"))) == [
+    "cy's conflict with nes-tlé would no longer reach: dog-chow, purina.",
+    "al's conflict with food would no longer reach: dog-chow, purina.",
+  ]
 }
 
 test "the list counts an unreleased story once, and names just the editors on the desk" {
@@ -44,12 +44,12 @@ test "a warning has the editor's own name, their first near conflict and its fir
   _ = desk.declare(conflict("zoe", "Steel Board Vote"))
   id = desk.add_story(story_about("mills", ["Steel Board", "US Steel"]))
   other = desk.add_story(story_about("vote", ["School Board", "Steel Tariffs", "US Steel"]))
-  expect near_misses(desk, id, editors) == """
-    jose may have a conflict with steel-board, having declared steel.
-    zoe may have a conflict with steel-board, having declared steel-board-vote.
-    """
+  expect near_misses(desk, id, editors) == [
+    "jose may have a conflict with steel-board, having declared steel.",
+    "zoe may have a conflict with steel-board, having declared steel-board-vote.",
+  ]
   expect near_misses(desk, other, editors)
-    == "jose may have a conflict with steel-tariffs, having declared steel."
+    == ["jose may have a conflict with steel-tariffs, having declared steel."]
 }
 
 test "a reached subject is near by any of its spellings, and a broader one isn't reached" {
@@ -57,8 +57,8 @@ test "a reached subject is near by any of its spellings, and a broader one isn't
   ann = desk.add_editor(name("ann"))
   _ = desk.declare(conflict("ann", "schoolboard"))
   vote = desk.add_story(story_about("vote", ["county", "school"]))
-  expect near_misses(desk, vote, [ann]) == ""
+  expect near_misses(desk, vote, [ann]).is_empty()
   _ = desk.link([under("School Board", "County Hall")])
   expect near_misses(desk, vote, [ann])
-    == "ann may have a conflict with school, having declared schoolboard."
+    == ["ann may have a conflict with school, having declared schoolboard."]
 }

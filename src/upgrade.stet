@@ -1,9 +1,11 @@
 // An older version took private-use characters for letters, and saved them in names. Without them,
 // two names may be the same, a name may be empty, and a conflict may reach further.
+import idmap { Id }
 import system
 import ./desk { Bar, Conflict, Desk }
 import ./links { Link }
 import ./names { Name }
+import ./stories { Story }
 import ./views
 
 // Returns the desk with its names as they would be typed today. It loses no story and no conflict.
@@ -26,8 +28,8 @@ pub fn respell(take older: Desk) -> Desk {
   }
 
   add_stories(edit desk, older)
-  for (id, bar) in desk.link(older.links.all.filter_map(respelled_link)) {
-    tell_taken_off(desk.stories.at(id).slug, bar)
+  for id, bar in desk.link(older.links.all.filter_map(respelled_link)) {
+    tell_taken_off(desk, id, bar)
   }
 
   desk
@@ -53,7 +55,7 @@ fn add_stories(edit desk: Desk, older: Desk) {
     had = older.editor_of(older_id) else continue
     editor = desk.find_editor(older.editors.at(had).name.respelled()) else panic("they were added")
     if desk.conflict_between(editor, id) is some(bar) {
-      tell_taken_off(slug, bar)
+      tell_taken_off(desk, id, bar)
     } else {
       desk.assign(id, editor)
     }
@@ -79,8 +81,8 @@ fn respelled_link(link: Link) -> Link? {
 }
 
 // Says that an editor has lost a story, to a conflict that an older version missed.
-pub fn tell_taken_off(slug: Name, bar: Bar) {
-  tell("{views.barred(bar)} {slug} needs another editor.")
+pub fn tell_taken_off(desk: Desk, id: Id<Story>, bar: Bar) {
+  tell(views.taken_off(desk, id, bar).join(" "))
 }
 
 fn tell(news: Str) { Log.line("copydesk: {system.unquoted_line(news)}") }

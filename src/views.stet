@@ -1,4 +1,5 @@
-// The text that's shown for stories, editors and refusals.
+// The text that's shown for stories, editors and refusals. A sentence, a table or a card is a Text.
+// Several sentences are a List with a line for each, and no line breaks.
 import idmap { Id }
 import unicode
 import ./desk { Bar, Desk, Editor, Handover, Refusal }
@@ -95,11 +96,8 @@ pub fn editor_list(desk: Desk) -> Text {
   var rows: List<List<Text>> = [["EDITOR", "STORIES", "CONFLICTS"]]
   for editor in desk.editors.ids().sorted_by(id => desk.editors.at(id).name) {
     name = desk.editors.at(editor).name
-    rows.push([
-      "{name}",
-      names_or_dash(slugs(desk, desk.stories_of(editor))),
-      names_or_dash(desk.conflicts_of(name)),
-    ])
+    slugs = ranking.by_slug(desk, desk.stories_of(editor)).map(id => desk.stories.at(id).slug)
+    rows.push(["{name}", names_or_dash(slugs), names_or_dash(desk.conflicts_of(name))])
   }
 
   unicode.format_table(rows, [])
@@ -118,23 +116,24 @@ pub fn no_such_editor(desk: Desk, typed: Name) -> Text {
   "No editor on the desk is called {typed}. Type the whole name: {names.join(longer.sorted())}."
 }
 
-// Returns a line, to go after a reply, for each story that has just lost its editor.
-pub fn freed_lines(desk: Desk, freed: [Id<Story>]) -> Text {
-  slugs(desk, freed).map(slug => "\n{slug} needs another editor.").join("")
+// Has a line for each of these stories, which have just lost their editor.
+pub fn freed(desk: Desk, ids: [Id<Story>]) -> List<Text> {
+  ranking.by_slug(desk, ids).map(id => needs_editor(desk, id))
+}
+
+// Says why a story's editor has just been barred from it, and that it needs another.
+pub fn taken_off(desk: Desk, id: Id<Story>, bar: Bar) -> List<Text> {
+  [barred(bar), needs_editor(desk, id)]
+}
+
+fn needs_editor(desk: Desk, id: Id<Story>) -> Text {
+  "{desk.stories.at(id).slug} needs another editor."
 }
 
 // Has a line for each link, and then says why each of these stories has lost its editor.
-pub fn linked(desk: Desk, given: [Link], freed: [(Id<Story>, Bar)]) -> Text {
+pub fn linked(desk: Desk, given: [Link], bars: Map<Id<Story>, Bar>) -> List<Text> {
   made = given.map(link => "{link.subject} is {link.relation.phrase} {link.other}.")
-  lost = freed
-    .sorted_by(((id, _)) => desk.stories.at(id).slug)
-    .map(((id, bar)) => taken_off(desk, id, bar))
-  made.join("\n") + lost.join("")
-}
-
-// Returns the lines, to go after a reply, for a story whose editor has just been barred from it.
-pub fn taken_off(desk: Desk, id: Id<Story>, bar: Bar) -> Text {
-  "\n{barred(bar)}{freed_lines(desk, [id])}"
+  made + ranking.by_slug(desk, bars.keys()).flat_map(id => taken_off(desk, id, bars[id]))
 }
 
 // A story's warning comes straight after its line. The stories that stay with `from` come last,
@@ -144,16 +143,19 @@ pub fn handed_over(
   from: Name,
   handover: Handover,
   near_misses: Map<Id<Story>, Text>,
-) -> Text {
-  var given = List<Text>()
-  for id in in_slug_order(desk, handover.given) {
-    given.push(position(desk, id))
-    if near_misses.get(id) is some(warning) { given.push(warning) }
+) -> List<Text> {
+  var lines = List<Text>()
+  for id in ranking.by_slug(desk, handover.given) {
+    lines.push(position(desk, id))
+    if near_misses.get(id) is some(warning) { lines.push(warning) }
   }
 
-  kept = in_slug_order(desk, handover.kept.keys())
-    .map(id => "{barred(handover.kept[id])}\n{desk.stories.at(id).slug} stays with {from}.")
-  (given + kept).join("\n")
+  for id in ranking.by_slug(desk, handover.kept.keys()) {
+    lines.push(barred(handover.kept[id]))
+    lines.push("{desk.stories.at(id).slug} stays with {from}.")
+  }
+
+  lines
 }
 
 pub fn desk_refusal(refusal: Refusal) -> Text {
@@ -192,14 +194,6 @@ pub fn barred(bar: Bar) -> Text { "{bar.conflict.editor} has a conflict with {gr
 fn grounds(bar: Bar) -> Text {
   covering = if bar.covered is some(subject) { ", which covers {subject}" } else { "" }
   "{bar.conflict.subject}{covering}"
-}
-
-fn slugs(desk: Desk, ids: [Id<Story>]) -> List<Name> {
-  ids.map(id => desk.stories.at(id).slug).sorted()
-}
-
-fn in_slug_order(desk: Desk, ids: [Id<Story>]) -> List<Id<Story>> {
-  ids.sorted_by(id => desk.stories.at(id).slug)
 }
 
 pub fn names_or_dash(list: [Name]) -> Text {
