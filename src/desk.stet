@@ -24,17 +24,6 @@ fn Conflict.bar_from(self, story: Story, reach: Set<Text>) -> Bar? {
   Bar { conflict: self, covered: if is_tagged { none } else { reached } }
 }
 
-fn first_bar(editor: Editor, story: Story, conflicts: [Conflict], links: Links) -> Bar? {
-  claim (result is none) == is_impartial(editor, story, conflicts, links)
-
-  for conflict in conflicts {
-    if not conflict.editor.is_like(editor.name) { continue }
-    if conflict.bar_from(story, links.reach(conflict.subject)) is some(bar) { return bar }
-  }
-
-  none
-}
-
 pub type Desk {
   pub readonly stories: IdMap<Story> = IdMap.new(),
   pub readonly editors: IdMap<Editor> = IdMap.new(),
@@ -220,27 +209,62 @@ pub fn Desk.subjects(self) -> List<Name> {
   Set.of(declared + tagged + linked).keys()
 }
 
-// Returns what bars this editor from this story, if anything does.
-pub fn Desk.conflict_between(self, editor: Id<Editor>, id: Id<Story>) -> Bar? {
-  @first_conflict(@editors.at(editor), @stories.at(id))
+// Returns what bars this editor from this story, if anything does. The editor may have left.
+pub fn Desk.first_bar(self, editor: Name, id: Id<Story>) -> Bar? {
+  claim (result is none)
+    == is_impartial(Editor { name: editor }, @stories.at(id), @conflicts, @links)
+
+  @first_bars(editor, [id]).get(id)
 }
 
-// Finds the first conflict declared that reaches the story. The editor may have left.
-pub fn Desk.first_conflict(self, editor: Editor, story: Story) -> Bar? {
-  claim (result is none) == is_impartial(editor, story, @conflicts, @links)
+// Finds the first conflict declared that bars the editor from each of these stories. It takes them
+// all at once so that a handover searches the links once for each conflict, and not for each story.
+fn Desk.first_bars(self, editor: Name, ids: [Id<Story>]) -> Map<Id<Story>, Bar> {
+  require every id in ids { @stories.has(id) }
 
-  // The reason that's given is true.
-  claim if result is some(bar) {
-    @conflicts.has(bar.conflict)
-      and bar.conflict.editor.is_like(editor.name)
-      and match bar.covered {
-        some(subject) => story.subjects.has(subject)
-          and reaches(@links.all, bar.conflict.subject.letters, subject.letters)
-        none => story.subjects.any(subject => bar.conflict.subject.is_like(subject))
-      }
+  spec who = Editor { name: editor }
+  claim every id: Id<Story> {
+    result.has(id) == (ids.has(id) and not is_impartial(who, @stories.at(id), @conflicts, @links))
   }
 
-  first_bar(editor, story, @conflicts, @links)
+  claim every id: Id<Story> {
+    if result.get(id) is some(bar) { is_true_reason(bar, editor, @stories.at(id), self) }
+  }
+
+  var found = Map<Id<Story>, Bar>()
+  for tried, conflict in @conflicts {
+    invariant every id: Id<Story> {
+      found.has(id)
+        == (ids.has(id) and not is_impartial(who, @stories.at(id), @conflicts[..tried], @links))
+    }
+
+    if not conflict.editor.is_like(editor) { continue }
+    reach = @links.reach(conflict.subject)
+    spec earlier = found
+    for done, id in ids {
+      invariant every other: Id<Story> {
+        found.has(other)
+          == (earlier.has(other)
+            or (ids[..done].has(other) and bars(conflict, who, @stories.at(other), @links)))
+      }
+
+      if found.has(id) { continue }
+      if conflict.bar_from(@stories.at(id), reach) is some(bar) { found[id] = bar }
+    }
+
+    if ids.all(id => found.has(id)) { break }
+  }
+
+  found
+}
+
+// The conflict is this editor's, and it reaches the story in the way that the bar says.
+spec fn is_true_reason(bar: Bar, editor: Name, story: Story, desk: Desk) -> Bool {
+  desk.conflicts.has(bar.conflict) and bar.conflict.editor.is_like(editor) and match bar.covered {
+    some(subject) => story.subjects.has(subject)
+      and reaches(desk.links.all, bar.conflict.subject.letters, subject.letters)
+    none => story.subjects.any(subject => bar.conflict.subject.is_like(subject))
+  }
 }
 
 pub fn Desk.add_story(edit self, take story: Story) -> Id<Story> {
@@ -382,7 +406,7 @@ pub fn Desk.assign(edit self, id: Id<Story>, editor: Id<Editor>) {
   claim leaves_others(old self, self, id)
 
   @stories.at(id).check_unreleased()
-  if @conflict_between(editor, id) is some(bar) { fail Refusal.barred(bar) }
+  if @first_bar(@editors.at(editor).name, id) is some(bar) { fail Refusal.barred(bar) }
   if @stories.at(id).state is :filed { @stories.at(id).start_editing() }
   @assignments.put(editor, id)
 }
@@ -402,7 +426,7 @@ pub fn Desk.hand_over(edit self, from: Id<Editor>, to: Id<Editor>) -> Handover {
   }
 
   had = copy @stories_of(from)
-  kept = @bars_among(to, had)
+  kept = @first_bars(@editors.at(to).name, had)
   given = had.filter(id => not kept.has(id))
   for done, id in given {
     invariant @assignments.joins(@editors, @stories)
@@ -415,43 +439,6 @@ pub fn Desk.hand_over(edit self, from: Id<Editor>, to: Id<Editor>) -> Handover {
   }
 
   Handover { given, kept }
-}
-
-// Finds the first conflict declared that bars the editor from each of these stories. Asking
-// `conflict_between` about each would search the links again for every story.
-fn Desk.bars_among(self, editor: Id<Editor>, ids: [Id<Story>]) -> Map<Id<Story>, Bar> {
-  proved require @editors.has(editor), every id in ids { @stories.has(id) }
-
-  claim every id: Id<Story> {
-    result.has(id)
-      == (ids.has(id)
-        and not is_impartial(@editors.at(editor), @stories.at(id), @conflicts, @links))
-  }
-
-  who = @editors.at(editor)
-  var found = Map<Id<Story>, Bar>()
-  for tried, conflict in @conflicts {
-    invariant every id: Id<Story> {
-      found.has(id)
-        == (ids.has(id) and not is_impartial(who, @stories.at(id), @conflicts[..tried], @links))
-    }
-
-    if not conflict.editor.is_like(who.name) { continue }
-    reach = @links.reach(conflict.subject)
-    spec earlier = found
-    for done, id in ids {
-      invariant every other: Id<Story> {
-        found.has(other)
-          == (earlier.has(other)
-            or (ids[..done].has(other) and bars(conflict, who, @stories.at(other), @links)))
-      }
-
-      if found.has(id) { continue }
-      if conflict.bar_from(@stories.at(id), reach) is some(bar) { found[id] = bar }
-    }
-  }
-
-  found
 }
 
 // Fails unless the story can step forward from this state. One that has lost its editor waits for
@@ -570,10 +557,14 @@ pub fn Desk.add_subjects(edit self, id: Id<Story>, subjects: [Name]) -> Bar? {
   claim leaves_others(old self, self, id)
   claim only_frees_barred(old self, self)
 
+  @stories.at(id).check_unreleased()
+
+  // The desk can only be asked for a bar while its rules hold, so the editor comes off first.
+  had = @assignments.remove_member(id)
   @stories.at(id).add_subjects(subjects)
-  editor = try @assignments.owner_of(id)
-  bar = try first_bar(@editors.at(editor), @stories.at(id), @conflicts, @links)
-  _ = @assignments.remove_member(id)
+  editor = try had
+  bar = @first_bar(@editors.at(editor).name, id)
+  if bar is none { @assignments.put(editor, id) }
   bar
 }
 

@@ -238,7 +238,7 @@ test "a conflict reaches along a chain, whichever fact comes last" {
   }
 
   expect desk.editor_of(video) is none
-  expect desk.conflict_between(bo, video)
+  expect desk.first_bar(name("bo"), video)
     == Bar { conflict: conflict("bo", "alphabet"), covered: name("youtube") }
 }
 
@@ -262,9 +262,9 @@ test "a bar only names a covered subject if the story lacks the conflict's own" 
     (["purina", "jobs", "NESTLE"], none),
   )
   var desk = Desk()
-  ann = desk.add_editor(name("ann"))
+  _ = desk.add_editor(name("ann"))
   for subject in ["nestlé", "purina"] { _ = desk.declare(conflict("ann", subject)) }
   _ = desk.link([under("purina", "nestle"), same("purina", "ralston")])
   pets = desk.add_story(story_about("pets", subjects))
-  expect desk.conflict_between(ann, pets) == Bar { conflict: conflict("ann", "nestlé"), covered }
+  expect desk.first_bar(name("ann"), pets) == Bar { conflict: conflict("ann", "nestlé"), covered }
 }

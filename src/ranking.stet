@@ -47,6 +47,6 @@ pub fn editors_for(desk: Desk, story: Id<Story>) -> List<Id<Editor>> {
   }
 
   desk.editors.ids()
-    .filter(editor => desk.conflict_between(editor, story) is none)
+    .filter(editor => desk.first_bar(desk.editors.at(editor).name, story) is none)
     .sorted_by(editor => (desk.stories_of(editor).size, desk.editors.at(editor).name))
 }

@@ -11,10 +11,10 @@ fn Session.assign_next(edit self) -> Text {
 fn Session.assign(edit self, id: Id<Story>) -> Text {
   @desk.stories.at(id).check_unreleased()
   var barred = List<Name>()
-  for editor in @desk.editors.ids() {
-    bar = @desk.conflict_between(editor, id) else continue
+  for editor in @desk.editors.values {
+    bar = @desk.first_bar(editor.name, id) else continue
     dialog.say(views.barred(bar))
-    barred.push(@desk.editors.at(editor).name)
+    barred.push(editor.name)
   }
 
   slug = @desk.stories.at(id).slug

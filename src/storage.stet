@@ -133,7 +133,7 @@ fn decode(contents: [u8]) -> Desk {
 
     // Earlier versions missed a conflict that was punctuated or accented differently. That isn't
     // damage, so it's treated as any other conflict that turns up late.
-    if not has_exact_conflict and desk.conflict_between(editor, id) is some(bar) {
+    if not has_exact_conflict and desk.first_bar(name, id) is some(bar) {
       upgrade.tell_taken_off(desk, id, bar)
       continue
     }

@@ -130,9 +130,10 @@ test "any older desk opens, with all its stories, conflicts and bars" (steps: Li
     expect (now.state, now.embargo) == (was.state, was.embargo)
     expect now.subjects == was.subjects.map(today) and now.edited_by == was.edited_by.map(today)
     for editor in older.editors.ids() {
-      same_editor = loaded.find_editor(today(older.editors.at(editor).name)) else panic("they stay")
-      is_barred = loaded.conflict_between(same_editor, id) is not none
-      if older.conflict_between(editor, older_id) is not none { expect is_barred }
+      older_name = older.editors.at(editor).name
+      same_editor = loaded.find_editor(today(older_name)) else panic("they stay")
+      is_barred = loaded.first_bar(today(older_name), id) is not none
+      if older.first_bar(older_name, older_id) is not none { expect is_barred }
       if older.editor_of(older_id) == editor {
         expect loaded.editor_of(id) == if is_barred { none } else { some(same_editor) }
       }

@@ -54,7 +54,7 @@ fn add_stories(edit desk: Desk, older: Desk) {
     id = desk.add_story(story.respelled(slug))
     had = older.editor_of(older_id) else continue
     editor = desk.find_editor(older.editors.at(had).name.respelled()) else panic("they were added")
-    if desk.conflict_between(editor, id) is some(bar) {
+    if desk.first_bar(desk.editors.at(editor).name, id) is some(bar) {
       tell_taken_off(desk, id, bar)
     } else {
       desk.assign(id, editor)

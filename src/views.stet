@@ -45,8 +45,8 @@ pub fn story_card(desk: Desk, id: Id<Story>, clock: WallClock) -> Text {
   spec shown = desk.stories.at(id)
   claim last unicode.format_table(laid_out, _) returned card
     and card == result
-    and cautions_about(laid_out, "Edited", shown.edited_by, desk, shown)
-    and cautions_about(laid_out, "Headline", shown.headline_by, desk, shown)
+    and cautions_about(laid_out, "Edited", shown.edited_by, desk, id)
+    and cautions_about(laid_out, "Headline", shown.headline_by, desk, id)
 
   story = desk.stories.at(id)
   var rows: List<List<Text>> = [
@@ -61,8 +61,8 @@ pub fn story_card(desk: Desk, id: Id<Story>, clock: WallClock) -> Text {
   if story.headline is some(headline) { rows.push(["Headline", headline]) }
   for send_back in story.send_backs { rows.push(["Note", send_back.note]) }
   if story.released_at is some(released) { rows.push(["Released", clock.show(released)]) }
-  if caution("Edited", story.edited_by, desk, story) is some(row) { rows.push(row) }
-  if caution("Headline", story.headline_by, desk, story) is some(row) { rows.push(row) }
+  if caution("Edited", story.edited_by, desk, id) is some(row) { rows.push(row) }
+  if caution("Headline", story.headline_by, desk, id) is some(row) { rows.push(row) }
   unicode.format_table(rows, [])
 }
 
@@ -71,9 +71,9 @@ spec fn cautions_about(
   step: Str,
   who: Name?,
   desk: Desk,
-  story: Story,
+  id: Id<Story>,
 ) -> Bool {
-  if who is some(name) and desk.first_conflict(Editor { name }, story) is some(bar) {
+  if who is some(name) and desk.first_bar(name, id) is some(bar) {
     any row in rows {
       row == ["Caution", "{step} by {name}, who has a conflict with {grounds(bar)}."]
     }
@@ -81,9 +81,9 @@ spec fn cautions_about(
 }
 
 // Returns a row for the card, if whoever took this step has a conflict with the story.
-fn caution(step: Str, who: Name?, desk: Desk, story: Story) -> List<Text>? {
+fn caution(step: Str, who: Name?, desk: Desk, id: Id<Story>) -> List<Text>? {
   name = try who
-  bar = try desk.first_conflict(Editor { name }, story)
+  bar = try desk.first_bar(name, id)
   ["Caution", "{step} by {name}, who has a conflict with {grounds(bar)}."]
 }
 
