@@ -125,7 +125,7 @@ fn Links.push(edit self, link: Link) {
 pub fn Links.reach(self, subject: Name) -> Set<Text> {
   claim every to: Text { result.has(to) == reaches(@all, subject.letters, to) }
 
-  found = graph.reachable([subject.letters], from => @onward.get(from) else [])
+  found = @reach_of_any([subject])
   proof all_are_reached(@all, subject.letters, found.keys(), found.size)
   prove every steps: Steps {
     every to: Text {
@@ -136,4 +136,9 @@ pub fn Links.reach(self, subject: Name) -> Set<Text> {
   }
 
   found
+}
+
+// Returns the letters of each subject that a conflict with any of these reaches.
+pub fn Links.reach_of_any(self, subjects: [Name]) -> Set<Text> {
+  graph.reachable(subjects.map(subject => subject.letters), from => @onward.get(from) else [])
 }

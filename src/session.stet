@@ -9,6 +9,7 @@ import ./desk { Conflict, Desk, Editor }
 import ./dialog { Dialog, Unanswered }
 import ./links { Link, Relation }
 import ./names { Name }
+import ./near_misses
 import ./ranking
 import ./stories { Story }
 import ./subject_views

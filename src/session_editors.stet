@@ -36,8 +36,8 @@ fn Session.hand_over(edit self, from: Id<Editor>) -> Text {
   to = @choose_editor("", "To:")
   if to == from { return "{name} already has those stories." }
   handover = @desk.hand_over(from, to)
-  near_misses = subject_views.near_misses_among(@desk, to, handover.given)
-  views.handed_over(@desk, name, handover, near_misses).join("\n")
+  misses = near_misses.find(@desk, [@desk.editors.at(to).name], handover.given)
+  views.handed_over(@desk, name, handover, misses).join("\n")
 }
 
 fn Session.declare_conflicts(edit self, editor: Id<Editor>) -> Text {

@@ -23,7 +23,8 @@ fn Session.assign(edit self, id: Id<Story>) -> Text {
     fail Mistake { message: "No editor on the desk can take {slug}." }
   }
 
-  for line in subject_views.near_misses(@desk, id, editors) { dialog.say(line) }
+  offered = editors.map(editor => @desk.editors.at(editor).name)
+  for miss in near_misses.find(@desk, offered, [id]) { dialog.say(views.near_miss(miss)) }
   editor = @pick_editor("Editor for {slug}?", editors, barred)
   @desk.assign(id, editor)
   views.position(@desk, id)

@@ -1,10 +1,8 @@
 // The text that shows how far conflicts reach, in the same shapes as views.stet.
-import idmap { Id }
 import unicode
-import ./desk { Desk, Editor }
+import ./desk { Desk }
 import ./links { Links }
 import ./names { Name }
-import ./stories { Story }
 import ./views
 
 data Row {
@@ -71,47 +69,6 @@ pub fn lost_reach(desk: Desk, kept: Links) -> List<Text> {
 
   // A conflict may have been declared in two spellings.
   Set.of(lines).keys()
-}
-
-// Has a line for each of these editors whose conflict reaches a subject near one of the story's.
-pub fn near_misses(desk: Desk, id: Id<Story>, editors: [Id<Editor>]) -> List<Text> {
-  neighbors = neighbors_of(desk.stories.at(id), desk.subjects())
-  offered = editors.map(editor => desk.editors.at(editor).name).sorted()
-  offered.filter_map(editor => near_miss(editor, reaches_of(desk, editor), neighbors))
-}
-
-// Finds the line that `near_misses` would have for this editor, for each of these stories that has
-// one. Asking it about each would search the links and all the subjects again for every story.
-pub fn near_misses_among(desk: Desk, editor: Id<Editor>, ids: [Id<Story>]) -> Map<Id<Story>, Text> {
-  name = desk.editors.at(editor).name
-  reaches = reaches_of(desk, name)
-  reached = desk.subjects().filter(one => reaches.any(((_, reach)) => reach.has(one.letters)))
-  Map.of_pairs(ids.filter_map(id => {
-    (id, try near_miss(name, reaches, neighbors_of(desk.stories.at(id), reached)))
-  }))
-}
-
-// Pairs each of the story's subjects with the known ones that are near it. Each spelling is tried,
-// since they may not agree on where the words end.
-fn neighbors_of(story: Story, known: [Name]) -> List<(Name, List<Name>)> {
-  story.subjects.map(subject => (subject, known.filter(one => one.is_near(subject))))
-}
-
-// Pairs each subject that the editor has declared with all that it reaches.
-fn reaches_of(desk: Desk, editor: Name) -> List<(Name, Set<Text>)> {
-  desk.conflicts_of(editor).map(declared => (declared, desk.links.reach(declared)))
-}
-
-fn near_miss(editor: Name, reaches: [(Name, Set<Text>)], neighbors: [(Name, List<Name>)]) -> Text? {
-  for (declared, reach) in reaches {
-    for (subject, near) in neighbors {
-      if near.any(one => reach.has(one.letters)) {
-        return "{editor} may have a conflict with {subject}, having declared {declared}."
-      }
-    }
-  }
-
-  none
 }
 
 // Finds the spelling that each subject is shown by, from its letters. They're in name order.

@@ -36,29 +36,3 @@ test "the list counts an unreleased story once, and names just the editors on th
     x         0        jose, josé  same as us-steel
     """
 }
-
-test "a warning has the editor's own name, their first near conflict and its first subject" {
-  var desk = Desk()
-  editors = ["zoe", "jose", "al"].map(editor => desk.add_editor(name(editor)))
-  for subject in ["parks", "steel", "board"] { _ = desk.declare(conflict("José", subject)) }
-  _ = desk.declare(conflict("zoe", "Steel Board Vote"))
-  id = desk.add_story(story_about("mills", ["Steel Board", "US Steel"]))
-  other = desk.add_story(story_about("vote", ["School Board", "Steel Tariffs", "US Steel"]))
-  expect near_misses(desk, id, editors) == [
-    "jose may have a conflict with steel-board, having declared steel.",
-    "zoe may have a conflict with steel-board, having declared steel-board-vote.",
-  ]
-  expect near_misses(desk, other, editors)
-    == ["jose may have a conflict with steel-tariffs, having declared steel."]
-}
-
-test "a reached subject is near by any of its spellings, and a broader one isn't reached" {
-  var desk = Desk()
-  ann = desk.add_editor(name("ann"))
-  _ = desk.declare(conflict("ann", "schoolboard"))
-  vote = desk.add_story(story_about("vote", ["county", "school"]))
-  expect near_misses(desk, vote, [ann]).is_empty()
-  _ = desk.link([under("School Board", "County Hall")])
-  expect near_misses(desk, vote, [ann])
-    == ["ann may have a conflict with school, having declared schoolboard."]
-}

@@ -5,6 +5,7 @@ import unicode
 import ./desk { Bar, Desk, Editor, Handover, Refusal }
 import ./links { Link }
 import ./names { Name }
+import ./near_misses { NearMiss }
 import ./ranking
 import ./stories { State, Story }
 import ./times { WallClock }
@@ -138,16 +139,12 @@ pub fn linked(desk: Desk, given: [Link], bars: Map<Id<Story>, Bar>) -> List<Text
 
 // A story's warning comes straight after its line. The stories that stay with `from` come last,
 // where they won't be missed.
-pub fn handed_over(
-  desk: Desk,
-  from: Name,
-  handover: Handover,
-  near_misses: Map<Id<Story>, Text>,
-) -> List<Text> {
+pub fn handed_over(desk: Desk, from: Name, handover: Handover, misses: [NearMiss]) -> List<Text> {
+  warning_for = Map.of(misses, miss => (miss.story, near_miss(miss)))
   var lines = List<Text>()
   for id in ranking.by_slug(desk, handover.given) {
     lines.push(position(desk, id))
-    if near_misses.get(id) is some(warning) { lines.push(warning) }
+    if warning_for.get(id) is some(warning) { lines.push(warning) }
   }
 
   for id in ranking.by_slug(desk, handover.kept.keys()) {
@@ -190,6 +187,10 @@ table progress(state: State) -> Str {
 }
 
 pub fn barred(bar: Bar) -> Text { "{bar.conflict.editor} has a conflict with {grounds(bar)}." }
+
+pub fn near_miss(miss: NearMiss) -> Text {
+  "{miss.editor} may have a conflict with {miss.subject}, having declared {miss.declared}."
+}
 
 fn grounds(bar: Bar) -> Text {
   covering = if bar.covered is some(subject) { ", which covers {subject}" } else { "" }
