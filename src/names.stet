@@ -45,25 +45,6 @@ fn reduce(typed: Str) -> Name? {
   Name { spelling, letters: without_latin_accents(letters_of(spelling)) }
 }
 
-// Only a name from an older saved desk can have one.
-pub fn Name.has_private_use(self) -> Bool { @spelling.chars.any(is_private_use) }
-
-pub fn Name.is_only_private_use(self) -> Bool {
-  @has_private_use() and parse(@spelling)?.letters is none | some("")
-}
-
-// Returns the name as it would be read if it were typed today. If that would leave nothing, its
-// private-use characters are spelled by their numbers, as in uf8ff.
-pub fn Name.respelled(self) -> Name {
-  if not @has_private_use() { return self }
-  typed = if @is_only_private_use() { @spelling.chars.map(spelled_out).join("") } else { @spelling }
-  parse(typed) else panic("it has a letter")
-}
-
-fn spelled_out(c: Char) -> Text {
-  if is_private_use(c) { "u{Int(c).hex(4)}" } else { "{c}" }
-}
-
 // People don't agree on where a name's words end, and wires drop accents, so a conflict goes by
 // this and not by `==`. It takes J.P. Morgan for JPMorgan, and Nestlé for Nestle.
 pub fn Name.is_like(self, other: Name) -> Bool { @letters == other.letters }
@@ -122,7 +103,7 @@ fn as_registered(typed: Str, is_sign: fn(Char) -> Bool) -> Text {
 // The range has the raised MC, MD and MR of French and Spanish.
 fn is_trademark_sign(c: Char) -> Bool { c is '™' | '℠' | '\u{1f16a}'..='\u{1f16c}' }
 
-fn is_private_use(c: Char) -> Bool { unicode.category(c) is :private_use }
+pub fn is_private_use(c: Char) -> Bool { unicode.category(c) is :private_use }
 
 // Chinese, Japanese and Arabic have their own.
 fn is_comma_or_semicolon(c: Char) -> Bool { c is ',' | ';' | '、' | '\u{60c}' | '\u{61b}' }

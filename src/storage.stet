@@ -1,14 +1,16 @@
 // Keeps the desk in a folder, so that closing the terminal loses no embargo and no conflict.
 import error
+import idmap { Id }
 import io
 import json { Json }
 import system
-import ./desk { Conflict, Desk, Refusal }
+import ./desk { Bar, Conflict, Desk, Refusal }
 import ./links { Link }
 import ./names { Name }
 import ./stories { Story }
-import ./upgrade
 import ./views
+
+part storage_loading
 
 // Ids mean nothing outside a run, so the file links a story to its editor by name.
 data SavedDesk {
@@ -29,7 +31,8 @@ pub type Storage { file: Path, lock: io.Lock, saved: List<u8>, is_new: Bool }
   claim if @is_new { @saved == encode(Desk()).bytes }
 
 // Returns the saved desk, and keeps any other run out of the folder until the Storage is dropped.
-pub fn open(folder: Path) -> (Storage, Desk) {
+// `tell` gets a line for each thing that the slot should know was changed to open an older desk.
+pub fn open(folder: Path, tell: fn(Str)) -> (Storage, Desk) {
   io.make_folders(folder)
   lock = io.lock("{folder}/", 0s) catch io.Error { reason: :busy, .. } {
     fail error.other("this desk is open in another terminal")
@@ -42,7 +45,7 @@ pub fn open(folder: Path) -> (Storage, Desk) {
   found = read_if_there(file)
   is_new = found is none
   saved = found else encode(Desk()).into_bytes()
-  desk = load(saved)
+  desk = load(saved, tell)
   (Storage { file, lock, saved, is_new }, desk)
 }
 
@@ -89,18 +92,6 @@ fn read_if_there(file: Path) -> List<u8>? {
   io.read(file) catch io.Error { reason: :missing, .. } { return none }
 }
 
-fn load(contents: [u8]) -> Desk {
-  decode(contents) catch e {
-    why = match e {
-      json.Error(problem) => "{problem}"
-      Refusal(refusal) => views.desk_refusal(refusal)
-      stories.Refusal(_) | BadAssignment(_) => "a story has an editor that it can't have"
-    }
-
-    fail error.other("desk.json is damaged: {system.unquoted_line(why)}")
-  }
-}
-
 fn encode(desk: Desk) -> Text {
   saved = SavedDesk {
     editors: desk.editors.values.map(editor => editor.name),
@@ -113,35 +104,4 @@ fn encode(desk: Desk) -> Text {
   }
 
   json.pretty(json.encode(saved)) + "\n"
-}
-
-data BadAssignment {}
-
-// The desk is rebuilt by its own methods, so a file that breaks one of its rules is refused.
-fn decode(contents: [u8]) -> Desk {
-  saved = json.decode_saved<SavedDesk>(contents)
-  var desk = Desk()
-  for name in saved.editors { _ = desk.add_editor(name) }
-  for conflict in saved.conflicts { _ = desk.declare(conflict) }
-  for entry in saved.stories {
-    id = desk.add_story(entry.story)
-    name = entry.editor else continue
-    if entry.story.state is :filed { fail BadAssignment {} }
-    editor = desk.find_editor(name) else fail BadAssignment {}
-    has_exact_conflict =
-      entry.story.subjects.any(subject => desk.conflicts.has(Conflict { editor: name, subject }))
-
-    // Earlier versions missed a conflict that was punctuated or accented differently. That isn't
-    // damage, so it's treated as any other conflict that turns up late.
-    if not has_exact_conflict and desk.first_bar(name, id) is some(bar) {
-      upgrade.tell_taken_off(desk, id, bar)
-      continue
-    }
-
-    desk.assign(id, editor)
-  }
-
-  // The links come last, so that each conflict's reach is found once and not for every story.
-  if desk.link(saved.links).values().first() is some(bar) { fail Refusal.barred(bar) }
-  upgrade.respell(desk)
 }

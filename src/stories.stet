@@ -45,14 +45,14 @@ pub fn Story.new(
   Story { slug, source, subjects: copy subjects, deadline, embargo }
 }
 
-// Returns a story from an older saved desk under this slug, with its other names respelled.
-pub fn Story.respelled(self, slug: Name) -> Story {
+// Returns the story under this slug, with `rename` applied to its subjects and recorded editors.
+pub fn Story.renamed(self, slug: Name, rename: fn(Name) -> Name) -> Story {
   Story {
     ..self,
     slug,
-    subjects: Set.of(@subjects.map(subject => subject.respelled())).keys(),
-    edited_by: @edited_by.map(editor => editor.respelled()),
-    headline_by: @headline_by.map(editor => editor.respelled()),
+    subjects: Set.of(@subjects.map(rename)).keys(),
+    edited_by: @edited_by.map(rename),
+    headline_by: @headline_by.map(rename),
   }
 }
 
