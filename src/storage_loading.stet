@@ -12,7 +12,8 @@
 // Anything else is damage, and the desk doesn't open:
 // - The file isn't a SavedDesk in JSON, or a story or a link breaks its own rules.
 // - Two editors have the same name, or two stories the same slug.
-// - A story has an editor who isn't on the desk, or has one though it's only filed or is released.
+// - A story has an editor who isn't on the desk, or has one though it's only filed.
+// - A released story has an editor, unless a missed conflict takes them off it.
 // - A story's editor has a conflict that's spelled just as the story and the editor are, or one
 //   that reaches it by the saved links.
 part of storage
@@ -51,10 +52,11 @@ fn decode(contents: [u8], tell: fn(Str)) -> Desk {
   desk
 }
 
-// Fails if the story is only filed, or if even an older version would have seen the conflict.
+// Fails if the story is only filed, if the editor is missing, or if even an older version would
+// have seen their conflict with it.
 fn check_assignment(desk: Desk, id: Id<Story>, editor: Name) {
   story = desk.stories.at(id)
-  if story.state is :filed { fail BadAssignment {} }
+  if story.state is :filed or desk.find_editor(editor) is none { fail BadAssignment {} }
   is_exact = story.subjects.any(subject => desk.conflicts.has(Conflict { editor, subject }))
   if is_exact and desk.first_bar(editor, id) is some(bar) {
     story.check_unreleased()
@@ -64,7 +66,7 @@ fn check_assignment(desk: Desk, id: Id<Story>, editor: Name) {
 
 // A conflict that an older version missed is treated as any other that turns up late.
 fn assign_unless_barred(edit desk: Desk, id: Id<Story>, name: Name, tell: fn(Str)) {
-  editor = desk.find_editor(name) else fail BadAssignment {}
+  editor = desk.find_editor(name) else panic("they were added")
   match desk.first_bar(name, id) {
     some(bar) => tell(taken_off(desk, id, bar))
     none => desk.assign(id, editor)

@@ -168,3 +168,35 @@ test "a file that gives a story to a barred or missing editor is reported" with 
       == CommandResult { exit_code: 1, stderr: "copydesk: desk.json is damaged: {why}\n" }
   })
 }
+
+test "an editor that a story can't have is reported ahead of their conflict" with scenarios {
+  released = `"state": "released", "headline": "Big news", "released_at": "2027-03-01T08:00:00Z"`
+  (from, to) = each(
+    (`"editors": ["ann"]`, `"editors": []`),
+    (`"state": "editing"`, `"state": "filed"`),
+    (`"state": "editing"`, released),
+  )
+  with_desk(() => {
+    write_older_desk("ann", conflicts: [("ann", "acme")], stories: [("deal", "acme")])
+    write_file(desk_file, saved_desk().replace(from, to))
+    expect run_command("", input: "list\n") == CommandResult {
+      exit_code: 1,
+      stderr: "copydesk: desk.json is damaged: a story has an editor that it can't have\n",
+    }
+  })
+}
+
+test "a missed conflict is still told if damage is found after it" with scenarios {
+  stories = [("cocoa", "nestle"), ("milk", "nestlé")]
+  with_desk(() => {
+    write_older_desk("ann", conflicts: [("ann", "nestlé")], stories: stories)
+    expect run_command("", input: "list\n") == CommandResult {
+      exit_code: 1,
+      stderr: """
+        copydesk: ann has a conflict with nestlé. cocoa needs another editor.
+        copydesk: desk.json is damaged: ann has a conflict with nestlé.
+
+        """,
+    }
+  })
+}
