@@ -45,15 +45,6 @@ pub fn parse(line: Str) -> (Command, Text) {
   (command, operand)
 }
 
-// Returns what a line that's still being typed has after its command, or all of it if it's still at
-// the command. The Bool is true if that's a SUBJECT.
-pub fn being_typed(line: Str) -> (Str, Bool) {
-  (_, begun) = unicode.split_prefix_where(line, c => c.is_space())
-  (word, rest) = unicode.split_prefix_where(begun, c => not c.is_space())
-  if rest.is_empty() { return (word, false) }
-  (rest, Command.from_name(word.lower_ascii())?.operand == "SUBJECT")
-}
-
 pub fn help() -> Text {
   rows: List<List<Text>> =
     Command.all.map(command => ["{command.name} {command.operand}", "{command.summary}"])

@@ -2,7 +2,6 @@
 import idmap { Id }
 import unicode
 import zone { Zone }
-import extra/term_ui { Completions }
 import ./commands { Command, Mistake }
 import ./completion
 import ./desk { Conflict, Desk, Editor }
@@ -72,7 +71,7 @@ pub fn Session.step(edit self) -> Text? {
 
   if @is_closed { return none }
   {
-    line = try @dialog.read_command(typed => complete_command(@desk, typed))
+    line = try @dialog.read_command(typed => completion.offer(@desk, :command, typed))
     if line.is_empty() { return "" }
     (command, operand) = commands.parse(line)
     @run(command, operand)
@@ -125,13 +124,13 @@ fn clock_in(zone: Zone) -> WallClock { WallClock { zone, now: Clock.now() } }
 const name_hint = "A name needs a letter or a digit, and can't have a tab or a line break."
 
 // Returns the name that was typed after the command, or asks for one if nothing was.
-fn Session.name_from(edit self, operand: Str, question: Str, known: [Text] = []) -> Name {
+fn Session.name_from(edit self, operand: Str, question: Str, wanted: completion.Wanted) -> Name {
   if operand.is_empty() {
     return @dialog.ask(
       question,
       name_hint,
       names.parse,
-      line => completion.of_name(line, line, known),
+      line => completion.offer(@desk, wanted, line),
     )
   }
 
@@ -140,27 +139,5 @@ fn Session.name_from(edit self, operand: Str, question: Str, known: [Text] = [])
 
 fn Session.ask_subjects(edit self, question: Str = "Subjects:") -> List<Name> {
   hint = "Give one subject or more, with commas between them."
-  @dialog.ask(question, hint, names.parse_list, line => complete_subject(@desk, line))
+  @dialog.ask(question, hint, names.parse_list, line => completion.offer(@desk, :subject, line))
 }
-
-fn complete_command(desk: Desk, line: Str) -> Completions {
-  (typed, is_subject) = commands.being_typed(line)
-  if is_subject {
-    return completion.of_subject(line, typed, subject_words(desk))
-  }
-
-  words = Command.all.map(command => "{command.name}") + slug_words(desk) + editor_words(desk)
-  completion.of_name(line, typed, Set.of(words).keys())
-}
-
-fn complete_subject(desk: Desk, line: Str) -> Completions {
-  completion.of_subject(line, line, subject_words(desk))
-}
-
-fn slug_words(desk: Desk) -> List<Text> { desk.stories.values.map(story => story.slug.spelling) }
-
-fn editor_words(desk: Desk) -> List<Text> {
-  desk.editors.values.map(editor => editor.name.spelling)
-}
-
-fn subject_words(desk: Desk) -> List<Text> { desk.subjects().map(subject => subject.spelling) }

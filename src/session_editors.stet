@@ -2,7 +2,7 @@
 part of session
 
 fn Session.join(edit self, operand: Str) -> Text {
-  name = @name_from(operand, "Name:")
+  name = @name_from(operand, "Name:", :new_name)
   _ = @desk.add_editor(name)
   subjects = @desk.conflicts_of(name)
   reminder = if subjects.is_empty() { "" } else { " Still barred from: {names.join(subjects)}." }
@@ -57,7 +57,7 @@ fn Session.declare_conflicts(edit self, editor: Id<Editor>) -> Text {
 
 // Only a whole name will do, since a part of one may be the whole name of someone who's away.
 fn Session.choose_editor(edit self, operand: Str, question: Str = "Editor:") -> Id<Editor> {
-  typed = @name_from(operand, question, editor_words(@desk))
+  typed = @name_from(operand, question, :editor)
   @desk.find_editor(typed) else fail Mistake { message: views.no_such_editor(@desk, typed) }
 }
 

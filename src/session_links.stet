@@ -46,5 +46,10 @@ fn Session.subject_from(edit self, operand: Str) -> Name {
 }
 
 fn Session.ask_subject(edit self, question: Str) -> Name {
-  @dialog.ask(question, subject_hint, names.parse_single, line => complete_subject(@desk, line))
+  @dialog.ask(
+    question,
+    subject_hint,
+    names.parse_single,
+    line => completion.offer(@desk, :subject, line),
+  )
 }

@@ -19,7 +19,7 @@ fn Session.file(edit self, operand: Str) -> Text {
 
   claim if succeeds { desk.Desk.add_story returned _ }
 
-  slug = @name_from(operand, "Slug:")
+  slug = @name_from(operand, "Slug:", :new_name)
   if @desk.find_story(slug) is not none { fail desk.Refusal.slug_taken(slug) }
   source = @ask_text("From (reporter or wire):")
   subjects = @ask_subjects()
@@ -199,7 +199,7 @@ fn Session.read_embargo(edit self) -> Moment? {
 
 // Finds a story by its slug or a part of it, and shows a menu if that fits several.
 fn Session.choose_story(edit self, operand: Str) -> Id<Story> {
-  typed = @name_from(operand, "Slug:", slug_words(@desk))
+  typed = @name_from(operand, "Slug:", :slug)
   if @desk.find_story(typed) is some(id) { return id }
   found = ranking.matching(@desk, typed)
   match found {
