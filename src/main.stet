@@ -109,7 +109,7 @@ fn run(folder: Path) {
   }
 
   local_zone = zone.local(system.time_zone())
-  var (saved, opened) = storage.open(folder, warn)
+  var (saved, opened) = storage.open(folder)
   var session = Session(opened, local_zone)
   loop {
     reply = session.step()
@@ -121,9 +121,6 @@ fn run(folder: Path) {
     dialog.say(reply else return)
   }
 }
-
-// Writes a line to standard error.
-fn warn(news: Str) { Log.line("copydesk: {system.unquoted_line(news)}") }
 
 fn main() -> u8 {
   options = cli.read<Options>("copydesk") catch e { return cli.report(e) }

@@ -31,8 +31,8 @@ pub type Storage { file: Path, lock: io.Lock, saved: List<u8>, is_new: Bool }
   claim if @is_new { @saved == encode(Desk()).bytes }
 
 // Returns the saved desk, and keeps any other run out of the folder until the Storage is dropped.
-// `tell` gets a line for each thing that the slot should know was changed to open an older desk.
-pub fn open(folder: Path, tell: fn(Str)) -> (Storage, Desk) {
+// Loading an older desk may write lines to standard error.
+pub fn open(folder: Path) -> (Storage, Desk) {
   io.make_folders(folder)
   lock = io.lock("{folder}/", 0s) catch io.Error { reason: :busy, .. } {
     fail error.other("this desk is open in another terminal")
@@ -45,7 +45,7 @@ pub fn open(folder: Path, tell: fn(Str)) -> (Storage, Desk) {
   found = read_if_there(file)
   is_new = found is none
   saved = found else encode(Desk()).into_bytes()
-  desk = load(saved, tell)
+  desk = load(saved)
   (Storage { file, lock, saved, is_new }, desk)
 }
 

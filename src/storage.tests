@@ -26,7 +26,9 @@ fn busy_desk() -> Desk {
 
 // A desk that this version has saved needs nothing forgiven.
 fn read_back(desk: Desk) -> Desk {
-  load(encode(desk).bytes, news => panic("it was told: {news}"))
+  loaded = load(encode(desk))
+  expect Log.line never called
+  loaded
 }
 
 test "a desk reads back as it was saved" {

@@ -20,10 +20,10 @@ part of storage
 
 data BadAssignment {}
 
-// `tell` gets a line for each editor who's taken off a story, and for each name that clashes or has
-// no letters left.
-fn load(contents: [u8], tell: fn(Str)) -> Desk {
-  respell(decode(contents, tell), tell) catch e {
+// Writes a line to standard error for each editor who's taken off a story, and for each name that
+// clashes or has no letters left.
+fn load(contents: [u8]) -> Desk uses Log {
+  respell(decode(contents)) catch e {
     why = match e {
       json.Error(problem) => "{problem}"
       Refusal(refusal) => views.desk_refusal(refusal)
@@ -35,7 +35,7 @@ fn load(contents: [u8], tell: fn(Str)) -> Desk {
 }
 
 // Returns the desk with its names as they were saved, since damage is judged by those.
-fn decode(contents: [u8], tell: fn(Str)) -> Desk {
+fn decode(contents: [u8]) -> Desk uses Log {
   saved = json.decode_saved<SavedDesk>(contents)
   var desk = Desk()
   for name in saved.editors { _ = desk.add_editor(name) }
@@ -44,7 +44,7 @@ fn decode(contents: [u8], tell: fn(Str)) -> Desk {
     id = desk.add_story(entry.story)
     name = entry.editor else continue
     check_assignment(desk, id, name)
-    assign_unless_barred(edit desk, id, name, tell)
+    assign_unless_barred(edit desk, id, name)
   }
 
   // The links come last, so that each conflict's reach is found once and not for every story.
@@ -65,20 +65,22 @@ fn check_assignment(desk: Desk, id: Id<Story>, editor: Name) {
 }
 
 // A conflict that an older version missed is treated as any other that turns up late.
-fn assign_unless_barred(edit desk: Desk, id: Id<Story>, name: Name, tell: fn(Str)) {
+fn assign_unless_barred(edit desk: Desk, id: Id<Story>, name: Name) {
   editor = desk.find_editor(name) else panic("they were added")
   match desk.first_bar(name, id) {
-    some(bar) => tell(taken_off(desk, id, bar))
+    some(bar) => tell_taken_off(desk, id, bar)
     none => desk.assign(id, editor)
   }
 }
 
-fn taken_off(desk: Desk, id: Id<Story>, bar: Bar) -> Text {
-  views.taken_off(desk, id, bar).join(" ")
+fn tell_taken_off(desk: Desk, id: Id<Story>, bar: Bar) {
+  tell(views.taken_off(desk, id, bar).join(" "))
 }
 
+fn tell(news: Str) uses Log { Log.line("copydesk: {system.unquoted_line(news)}") }
+
 // Returns the desk with its names as they would be typed today. It loses no story and no conflict.
-fn respell(take older: Desk, tell: fn(Str)) -> Desk {
+fn respell(take older: Desk) -> Desk uses Log {
   outdated = every_name(older).filter(has_private_use)
   if outdated.is_empty() { return older }
   for name in outdated {
@@ -96,9 +98,9 @@ fn respell(take older: Desk, tell: fn(Str)) -> Desk {
     _ = desk.declare(Conflict { editor, subject })
   }
 
-  add_respelled_stories(edit desk, older, tell)
+  add_respelled_stories(edit desk, older)
   for id, bar in desk.link(older.links.all.filter_map(respelled_link)) {
-    tell(taken_off(desk, id, bar))
+    tell_taken_off(desk, id, bar)
   }
 
   desk
@@ -113,20 +115,20 @@ fn every_name(desk: Desk) -> List<Name> {
   Set.of(editors + declarers + on_stories + desk.subjects()).keys()
 }
 
-fn add_respelled_stories(edit desk: Desk, older: Desk, tell: fn(Str)) {
+fn add_respelled_stories(edit desk: Desk, older: Desk) {
   // A slug that needs no respelling stays with its story.
   var taken = Set.of(older.stories.values.map(story => story.slug))
   for older_id in older.stories.ids() {
     story = older.stories.at(older_id)
-    slug = if has_private_use(story.slug) { free_slug(story.slug, taken, tell) } else { story.slug }
+    slug = if has_private_use(story.slug) { free_slug(story.slug, taken) } else { story.slug }
     taken.add(slug)
-    id = desk.add_story(story.renamed(slug, respelled))
+    id = desk.add_story(respelled_story(story, slug))
     had = older.editor_of(older_id) else continue
-    assign_unless_barred(edit desk, id, respelled(older.editors.at(had).name), tell)
+    assign_unless_barred(edit desk, id, respelled(older.editors.at(had).name))
   }
 }
 
-fn free_slug(older: Name, taken: Set<Name>, tell: fn(Str)) -> Name {
+fn free_slug(older: Name, taken: Set<Name>) -> Name {
   wanted = respelled(older)
   var slug = wanted, number = 1
   while taken.has(slug) {
@@ -136,6 +138,11 @@ fn free_slug(older: Name, taken: Set<Name>, tell: fn(Str)) -> Name {
 
   if slug != wanted { tell("A second story called {wanted} is now {slug}.") }
   slug
+}
+
+fn respelled_story(story: Story, slug: Name) -> Story {
+  subjects = Set.of(story.subjects.map(respelled)).keys()
+  story.renamed(slug, subjects, story.edited_by.map(respelled), story.headline_by.map(respelled))
 }
 
 // Returns none if its two subjects are now the same, so that it has nothing to add.

@@ -14,7 +14,7 @@ test "a file that breaks a rule is refused" {
   )
   saved = encode(busy_desk())
   expect saved.contains(from)
-  expect load(saved.replace(from, to).bytes, _ => {}) fails _
+  expect load(saved.replace(from, to)) fails _
 }
 
 // These are different names to an older version, but today the first three are the same.
@@ -66,7 +66,7 @@ fn today(saved: Name) -> Name {
 
 test "any older desk opens, with all its stories, conflicts and bars" (steps: List<OlderStep>) {
   older = older_desk(steps)
-  loaded = load(encode(older).bytes, _ => {})
+  loaded = load(encode(older))
   expect not encode(loaded).chars.any(c => c is '\u{f8ff}' | '\u{f0d2}')
   expect loaded.conflicts
     == Set.of(older.conflicts.map(one => Conflict {

@@ -45,15 +45,15 @@ pub fn Story.new(
   Story { slug, source, subjects: copy subjects, deadline, embargo }
 }
 
-// Returns the story under this slug, with `rename` applied to its subjects and recorded editors.
-pub fn Story.renamed(self, slug: Name, rename: fn(Name) -> Name) -> Story {
-  Story {
-    ..self,
-    slug,
-    subjects: Set.of(@subjects.map(rename)).keys(),
-    edited_by: @edited_by.map(rename),
-    headline_by: @headline_by.map(rename),
-  }
+// Returns the story with these names in place of its own.
+pub fn Story.renamed(
+  self,
+  slug: Name,
+  subjects: [Name],
+  edited_by: Name?,
+  headline_by: Name?,
+) -> Story {
+  Story { ..self, slug, subjects: copy subjects, edited_by, headline_by }
 }
 
 // Returns when the embargo lifts, or none if nothing holds the story at this time.
