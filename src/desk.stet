@@ -211,8 +211,12 @@ pub fn Desk.subjects(self) -> List<Name> {
 
 // Returns what bars this editor from this story, if anything does. The editor may have left.
 pub fn Desk.first_bar(self, editor: Name, id: Id<Story>) -> Bar? {
+  require @stories.has(id)
+
+  // A card's claim goes by this function, so it has to be right for an editor who has left too.
   claim (result is none)
     == is_impartial(Editor { name: editor }, @stories.at(id), @conflicts, @links)
+  claim if result is some(bar) { is_true_reason(bar, editor, @stories.at(id), self) }
 
   @first_bars(editor, [id]).get(id)
 }
@@ -220,7 +224,7 @@ pub fn Desk.first_bar(self, editor: Name, id: Id<Story>) -> Bar? {
 // Finds the first conflict declared that bars the editor from each of these stories. It takes them
 // all at once so that a handover searches the links once for each conflict, and not for each story.
 fn Desk.first_bars(self, editor: Name, ids: [Id<Story>]) -> Map<Id<Story>, Bar> {
-  require every id in ids { @stories.has(id) }
+  proved require every id in ids { @stories.has(id) }
 
   spec who = Editor { name: editor }
   claim every id: Id<Story> {
