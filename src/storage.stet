@@ -4,7 +4,7 @@ import idmap { Id }
 import io
 import json { Json }
 import system
-import ./desk { Bar, Conflict, Desk, Refusal }
+import ./desk { Bar, Conflict, Desk, Editor, Refusal }
 import ./links { Link }
 import ./names { Name }
 import ./stories { Story }

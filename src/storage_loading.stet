@@ -43,8 +43,9 @@ fn decode(contents: [u8]) -> Desk uses Log {
   for entry in saved.stories {
     id = desk.add_story(entry.story)
     name = entry.editor else continue
+    editor = desk.find_editor(name) else fail BadAssignment {}
     check_assignment(desk, id, name)
-    assign_unless_barred(edit desk, id, name)
+    assign_unless_barred(edit desk, id, editor)
   }
 
   // The links come last, so that each conflict's reach is found once and not for every story.
@@ -52,11 +53,10 @@ fn decode(contents: [u8]) -> Desk uses Log {
   desk
 }
 
-// Fails if the story is only filed, if the editor is missing, or if even an older version would
-// have seen their conflict with it.
+// Fails if the story is only filed, or if even an older version would have seen the conflict.
 fn check_assignment(desk: Desk, id: Id<Story>, editor: Name) {
   story = desk.stories.at(id)
-  if story.state is :filed or desk.find_editor(editor) is none { fail BadAssignment {} }
+  if story.state is :filed { fail BadAssignment {} }
   is_exact = story.subjects.any(subject => desk.conflicts.has(Conflict { editor, subject }))
   if is_exact and desk.first_bar(editor, id) is some(bar) {
     story.check_unreleased()
@@ -65,9 +65,8 @@ fn check_assignment(desk: Desk, id: Id<Story>, editor: Name) {
 }
 
 // A conflict that an older version missed is treated as any other that turns up late.
-fn assign_unless_barred(edit desk: Desk, id: Id<Story>, name: Name) {
-  editor = desk.find_editor(name) else panic("they were added")
-  match desk.first_bar(name, id) {
+fn assign_unless_barred(edit desk: Desk, id: Id<Story>, editor: Id<Editor>) {
+  match desk.first_bar(desk.editors.at(editor).name, id) {
     some(bar) => tell_taken_off(desk, id, bar)
     none => desk.assign(id, editor)
   }
@@ -124,7 +123,8 @@ fn add_respelled_stories(edit desk: Desk, older: Desk) {
     taken.add(slug)
     id = desk.add_story(respelled_story(story, slug))
     had = older.editor_of(older_id) else continue
-    assign_unless_barred(edit desk, id, respelled(older.editors.at(had).name))
+    editor = desk.find_editor(respelled(older.editors.at(had).name)) else panic("they were added")
+    assign_unless_barred(edit desk, id, editor)
   }
 }
 

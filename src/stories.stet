@@ -48,12 +48,12 @@ pub fn Story.new(
 // Returns the story with these names in place of its own.
 pub fn Story.renamed(
   self,
-  slug: Name,
-  subjects: [Name],
-  edited_by: Name?,
-  headline_by: Name?,
+  take slug: Name,
+  take subjects: List<Name>,
+  take edited_by: Name?,
+  take headline_by: Name?,
 ) -> Story {
-  Story { ..self, slug, subjects: copy subjects, edited_by, headline_by }
+  Story { ..self, slug, subjects, edited_by, headline_by }
 }
 
 // Returns when the embargo lifts, or none if nothing holds the story at this time.
