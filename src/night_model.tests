@@ -1,5 +1,9 @@
-// A plain model of a night as the slot sees it, written from SPEC.md and NOTES.md. It uses none of
-// the program's code. Few values make the steps collide often.
+// A plain model of a night as the slot sees it, written from SPEC.md, README.md and NOTES.md. It
+// uses none of the program's code. Few values make the steps collide often.
+//
+// end_to_end/nights.tests types its steps into the real program, which tries the questions, the
+// cards and lists, the clock and the disk. That can't reach a refusal of the desk's that a command
+// has already headed off, so storage.tests has a smaller model that calls the desk directly.
 
 // The names are in alphabetical order, and one of each kind is a part of another.
 pub table Slug | shown: Str {
