@@ -58,8 +58,8 @@ test "any words, and any time that can be typed, read back as they were saved" (
 //
 // night_model.tests has a second model, of what the slot types and sees. This one is compared with
 // the desk's own methods and its saved form. So it makes calls that the commands never would, such
-// as assigning a barred editor, and it's quick enough to try far more nights. The two share no code
-// with each other or with the program, so that one slip can't change both sides of a comparison.
+// as assigning a barred editor, and it needs no simulated machine. The two share no code with each
+// other or with the program, so that one slip can't change both sides of a comparison.
 type Slug = budget | storm
 type Person = ann | bo
 type Topic = taxes | parks
